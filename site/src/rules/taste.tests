@@ -1,0 +1,133 @@
+import ./listening { judge }
+import ./words
+
+// Checks a speech that's marked with how she takes it. It has a "*" before the word that she
+// interrupts, or ends in "…" if she waits for more, and is otherwise complete.
+fn hears(taste: Taste, marked: Str) -> Bool {
+  speech = words.parse(marked.replace("*", "").replace("…", "")) else panic("a typo")
+  verdict = judge(taste.grammar(), speech)
+  if marked.words().list().find_where(word => word.starts_with("*")) is some(at) {
+    return verdict == :interrupted(at)
+  }
+
+  if marked.ends_with("…") { verdict == :unfinished } else { verdict == :complete }
+}
+
+test "an easygoing crow takes either half, and any number of boasts, titles and comparisons" {
+  taste = Taste {}
+  expect hears(taste, "O Crow")
+  expect hears(taste, "O elegant elegant peerless Crow Duchess")
+  expect hears(taste, "your gaze is sweeter than midnight")
+  expect hears(
+    taste,
+    "O Crow Empress Duchess your voice is darker than honey and sweeter than honey",
+  )
+  expect hears(taste, "your gaze is sweeter than…")
+  expect hears(taste, "your gaze is sweeter than honey *O Crow")
+  expect hears(taste, "your gaze *which poets envy")
+  expect hears(taste, "*truly your gaze")
+}
+
+test "the greeting can be made to come last" {
+  taste = Taste { greeting: :last }
+  expect hears(taste, "O Crow")
+  expect hears(taste, "your gaze is sweeter than honey O Crow")
+  expect hears(taste, "O Crow *your gaze")
+}
+
+test "one title for every boast" {
+  taste = Taste { titles: :one_each(:free) }
+  expect hears(taste, "O elegant peerless Crow Duchess Duchess")
+  expect hears(taste, "O elegant peerless Crow Duchess…")
+  expect hears(taste, "O elegant peerless Crow Duchess *your voice")
+  expect hears(taste, "O elegant Crow Duchess *Empress")
+}
+
+test "two titles for every boast" {
+  taste = Taste { titles: :two_each }
+  expect hears(taste, "O elegant Crow Duchess Empress")
+  expect hears(taste, "O elegant dazzling Crow Duchess Empress Empress…")
+  expect hears(taste, "O elegant Crow Duchess Empress *Princess")
+}
+
+test "one title for every two boasts" {
+  taste = Taste { titles: :one_for_two }
+  expect hears(taste, "O elegant dazzling Crow Duchess")
+  expect hears(taste, "O elegant dazzling peerless *Crow Duchess")
+  expect hears(taste, "O elegant dazzling Crow Duchess *Empress")
+}
+
+test "titles answer their boasts from the inside out" {
+  taste = Taste { titles: :one_each(:natural) }
+  expect hears(taste, "O dazzling elegant peerless Crow Princess Empress Duchess")
+  expect hears(taste, "O dazzling elegant Crow *Duchess Empress")
+}
+
+test "each pairing allows its own treasures" {
+  expect hears(
+    Taste { treasures: :natural },
+    "your gaze is darker than midnight and darker than *honey",
+  )
+  expect hears(
+    Taste { treasures: :unnatural },
+    "your gaze is darker than honey and darker than starlight",
+  )
+  expect hears(Taste { treasures: :unnatural }, "your gaze is darker than *midnight")
+  expect hears(
+    Taste { treasures: :shifted_once },
+    "your gaze is darker than starlight and darker than *honey",
+  )
+  expect hears(
+    Taste { treasures: :shifted_twice },
+    "your gaze is darker than honey and darker than *starlight",
+  )
+}
+
+test "paired comparisons" {
+  taste = Taste { comparisons: :paired }
+  pair = "sweeter than honey yet darker than midnight"
+  expect hears(taste, "your voice is {pair}")
+  expect hears(taste, "your voice is {pair} and {pair}")
+  expect hears(taste, "your voice is sweeter than honey…")
+  expect hears(taste, "your voice is sweeter than honey *and darker")
+  expect hears(taste, "your voice is {pair} *yet")
+}
+
+test "stacked comparisons" {
+  taste = Taste { comparisons: :stacked, treasures: :natural }
+  expect hears(taste, "your voice is sweeter and darker than midnight and honey")
+  expect hears(taste, "your voice is sweeter and darker than midnight…")
+  expect hears(taste, "your voice is sweeter and darker than *honey")
+  expect hears(taste, "your voice is sweeter than honey *and")
+}
+
+test "doubled comparisons" {
+  taste = Taste { comparisons: :doubled }
+  expect hears(taste, "your voice is sweeter than honey yet darker than honey")
+  expect hears(
+    taste,
+    "your voice is far far sweeter than honey yet far far far far darker than honey",
+  )
+  expect hears(taste, "your voice is far sweeter than honey yet far *darker")
+  expect hears(taste, "your voice is far sweeter than honey yet far far *far")
+}
+
+test "asides nest, and may be left out" {
+  taste = Taste { asides: :natural }
+  expect hears(taste, "your voice is sweeter than honey")
+  expect hears(taste, "your voice which poets whom larks envy praise is sweeter than honey")
+  expect hears(taste, "your voice which poets whom larks *praise")
+  expect hears(taste, "your voice which poets whom larks envy *is")
+}
+
+test "oaths nest, and may not be left out" {
+  taste = Taste { oaths: :natural }
+  expect hears(taste, "O Crow truly verily your voice is sweeter than honey amen indeed")
+  expect hears(taste, "truly verily your voice is sweeter than honey *indeed")
+  expect hears(taste, "truly your voice is sweeter than honey…")
+  expect hears(taste, "O Crow *your voice")
+}
+
+test "every taste has a grammar, in which a bare greeting is a compliment" (taste: Taste) {
+  expect hears(taste, "O Crow")
+}
