@@ -1,0 +1,89 @@
+// A grammar and three required words, and what becomes of a speech that's tried on them.
+import random { Rng }
+import ./deriving { derive }
+import ./grammar { Grammar }
+import ./listening { judge }
+import ./words { Kind, Word }
+
+const required_count = 3
+
+// These limit only the speech that the puzzle is made from. The fox's own may be any length.
+const longest_solution = 32
+const most_derivations = 20_000
+
+pub type Puzzle {
+  pub readonly grammar: Grammar,
+  pub readonly solution: List<Word>,
+  pub readonly required: List<Word>,
+}
+  // Three different words are required, and all come from a speech that she accepts.
+  claim @grammar.accepts(@solution)
+  claim @required.size == 3 and are_drawn_from(@required, @solution)
+
+// A speech is `lacking` if it's a whole compliment, but leaves out a required word.
+pub type Outcome = interrupted(at: Size) | unfinished | lacking | won
+
+// Derives speeches until one has a different word of each of these kinds, and requires those words.
+// Asking twice for a kind that nests makes the fox nest it too. Returns none if no speech will do.
+pub fn Puzzle.draw(take grammar: Grammar, kinds: [Kind; required_count], edit rng: Rng) -> Puzzle? {
+  for _ in 0..most_derivations {
+    solution = derive(grammar, longest_solution, edit rng) else continue
+    required = draw_words(solution, kinds, edit rng) else continue
+    return Puzzle { grammar, solution, required }
+  }
+
+  none
+}
+
+fn draw_words(speech: [Word], kinds: [Kind], edit rng: Rng) -> List<Word>? {
+  claim if result is some(found) { found.size == kinds.size and are_drawn_from(found, speech) }
+
+  var drawn = List<Word>()
+  for kind in kinds {
+    choices = speech.filter(word => word.kind == kind and not drawn.has(word))
+    if choices.is_empty() { return none }
+    drawn.push(choices[rng.below(choices.size)])
+  }
+
+  drawn
+}
+
+spec fn are_drawn_from(drawn: [Word], speech: [Word]) -> Bool {
+  every later in 0..drawn.size {
+    speech.has(drawn[later]) and every earlier in 0..later { drawn[earlier] != drawn[later] }
+  }
+}
+
+pub fn Puzzle.hear(self, speech: [Word]) -> Outcome {
+  // Any speech that fits her grammar and has the required words wins, and no other does.
+  claim (result is :won)
+    == (@grammar.accepts(speech) and every word in @required { speech.has(word) })
+  claim (result is :won or result is :lacking) == @grammar.accepts(speech)
+
+  // She interrupts at exactly the first word after which no acceptable ending exists.
+  claim (result is :interrupted(_)) == not @grammar.can_finish(speech)
+  claim if result is :interrupted(at) {
+    at < speech.size
+      and (every heard in 0..=at { @grammar.can_finish(speech[..heard]) })
+      and not @grammar.can_finish(speech[..at + 1])
+  }
+
+  match judge(@grammar, speech) {
+    :interrupted(at) => :interrupted(at)
+    :unfinished => :unfinished
+    :complete => if @required.all(word => speech.has(word)) { :won } else { :lacking }
+  }
+}
+
+pub fn Puzzle.missing_from(self, speech: [Word]) -> List<Word> {
+  @required.filter(word => not speech.has(word))
+}
+
+// The words that her rules mention, which are the ones that the fox gets tiles for.
+pub fn Puzzle.tiles(self) -> List<Word> {
+  symbols = @grammar.rules.flat_map(rule => rule.body)
+  Word.all.filter(word => symbols.any(symbol => symbol is :one_of(choice) and choice.has(word)))
+}
+
+// Nobody is ever given a puzzle that can't be won.
+pub proof fn can_be_won(puzzle: Puzzle) { claim puzzle.hear(puzzle.solution) is :won }
