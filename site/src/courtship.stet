@@ -1,0 +1,60 @@
+// The fox's visit to one crow.
+import icons { Icon }
+import ./rules/crows { Crow }
+import ./rules/draft { Draft }
+import ./rules/puzzle { Outcome }
+import ./speech_line { SpeechLine }
+import ./tray { Tray }
+import ./wording
+
+pub view Courtship(crow: Crow) {
+  live puzzle = crow.puzzle()
+  var draft = Draft()
+  var outcome: Outcome? = none
+
+  fn speak() {
+    @outcome = @puzzle.hear(@draft.words())
+    if @outcome is some(:interrupted(at)) { @draft.select(at) }
+  }
+
+  fn revise(change: fn(edit Draft)) {
+    @outcome = none
+    change(edit @draft)
+  }
+
+  <section class="desk">
+    <p class="narration" role="status">
+      if @outcome is some(outcome) {
+        {wording.reaction(@puzzle, @draft.words(), outcome)}
+      } else {
+        {crow.rumor}
+      }
+    </p>
+    <SpeechLine
+      draft={@draft}
+      on.remove={revise(it => it.remove(value))}
+      on.place_caret={revise(it => it.place_caret(value))}
+      on.move={revise(it => it.move(value.id, value.to.index))}
+    />
+    <div class="row">
+      <button class="ghost" disabled={@draft.caret == 0} on.click={revise(it => it.erase())}>
+        <Icon name={icons.delete}/>"Erase"
+      </button>
+      <button
+        class="ghost"
+        disabled={@draft.tiles.is_empty()}
+        on.click={revise(it => it = Draft())}
+      >
+        "Clear"
+      </button>
+      <button class="primary end" disabled={@draft.tiles.is_empty()} on.click={speak()}>
+        "Speak"
+      </button>
+    </div>
+    <Tray
+      tiles={@puzzle.tiles()}
+      required={@puzzle.required}
+      on.pick={revise(it => it.add(value))}
+    />
+  </section>
+}

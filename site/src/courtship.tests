@@ -1,0 +1,44 @@
+import test_tabs { css, open_tab }
+import ./playing { draft, narration, pick, say }
+
+with test_tabs
+
+test "she tells an unfinished speech, a whole one and a winning one apart" {
+  tab = open_tab("/")
+  expect tab.is_disabled("Speak")
+  say(tab, "O elegant Crow")
+  expect narration(tab) == "So far, so good. She leans in and waits for the rest."
+  say(tab, "O elegant Crow Duchess")
+  expect narration(tab)
+    == "A proper compliment! But she still longs to hear “peerless” and “midnight”."
+  say(tab, "O elegant peerless Crow Duchess Duchess your gaze is sweeter than midnight")
+  expect narration(tab) == "Overcome, she opens her beak to sing, and down comes the cheese."
+}
+
+test "the next tile replaces the word that she interrupted" {
+  tab = open_tab("/")
+  say(tab, "O Crow Duchess voice")
+  expect narration(tab) == "She cuts you off at word 3, “Duchess”. No ending could save that."
+  expect tab.texts(css(".selected")) == ["Duchess"]
+  pick(tab, "your")
+  expect draft(tab) == "O Crow your voice"
+}
+
+test "a draft can be edited in the middle" {
+  tab = open_tab("/")
+  pick(tab, "O Crow honey Duchess")
+  tab.click("Insert after word 1")
+  pick(tab, "elegant peerless")
+  tab.click("Erase")
+  tab.click("Remove word 4, honey")
+  expect draft(tab) == "O elegant Crow Duchess"
+  tab.click("Clear")
+  expect draft(tab) == "" and tab.is_disabled("Erase")
+}
+
+test "dragging a tile moves it, and doesn't remove it" {
+  tab = open_tab("/")
+  pick(tab, "Crow elegant O")
+  tab.drag("Remove word 3, O", "Remove word 1, Crow")
+  expect draft(tab) == "O Crow elegant"
+}

@@ -1,0 +1,17 @@
+// What the page tests do and read most often.
+import test_tabs { BrowserTab, css, wait }
+
+pub fn pick(tab: BrowserTab, text: Str) {
+  for word in text.words() { tab.click(word) }
+}
+
+// Makes this speech in place of the draft, and waits for her answer.
+pub fn say(tab: BrowserTab, text: Str) {
+  if not tab.is_disabled("Clear") { tab.click("Clear") }
+  pick(tab, text)
+  tab.click("Speak")
+  wait(30s)
+}
+
+pub fn draft(tab: BrowserTab) -> Text { tab.texts(css(".speech-line .tile")).join(" ") }
+pub fn narration(tab: BrowserTab) -> Text { tab.texts(css(".narration")).join("") }

@@ -1,0 +1,58 @@
+.speech-line {
+  position: relative;
+  min-height: 3.4rem;
+  padding: 0.55rem 0.3rem;
+  border: 1px solid var(--rule);
+  border-radius: 0.7rem;
+  outline: none;
+  background: var(--paper-shade);
+  box-shadow: inset 0 2px 4px #5b3a1418;
+}
+
+.placeholder {
+  position: absolute;
+  inset: 0.85rem 1rem auto;
+  color: var(--faint-ink);
+  font: italic 1.05rem var(--font-heading);
+}
+
+.gap {
+  display: inline-block;
+  vertical-align: middle;
+  width: 0.75rem;
+  height: 2rem;
+  min-height: 0;
+  padding: 0;
+  border-radius: 0;
+  background: linear-gradient(var(--bar, transparent) 0 0) center / 2px 90% no-repeat;
+  cursor: text;
+}
+
+.gap:hover { --bar: #c9b48c; }
+.gap.caret { --bar: var(--fox); }
+
+.selected {
+  outline: 2px dashed var(--refused);
+  outline-offset: 2px;
+}
+
+/* The sortable list's rows lose their cards, so that the tiles read as a sentence. */
+.speech-line :global(ul.sortable) {
+  gap: 0.6rem 0;
+  min-height: 0;
+}
+
+.speech-line :global(ul.sortable > li) {
+  gap: 0;
+  padding: 0;
+  border: 0;
+  background: none;
+  box-shadow: none;
+}
+
+/* A pointer drags the tile itself, so its handle shows only when the keyboard gets there. */
+.speech-line :global(ul.sortable button:not(.tile, .gap, :focus-visible)) {
+  position: absolute;
+  opacity: 0;
+  pointer-events: none;
+}

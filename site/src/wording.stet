@@ -1,0 +1,24 @@
+// The sentences in which the page tells the story.
+import ./rules/puzzle { Outcome, Puzzle }
+import ./rules/words { Word }
+
+pub fn reaction(puzzle: Puzzle, speech: [Word], outcome: Outcome) -> Text {
+  match outcome {
+    :interrupted(at) =>
+      "She cuts you off at word {at + 1}, “{speech[at].text}”. No ending could save that."
+    :unfinished => "So far, so good. She leans in and waits for the rest."
+    :lacking =>
+      "A proper compliment! But she still longs to hear {quoted(puzzle.missing_from(speech))}."
+    :won => "Overcome, she opens her beak to sing, and down comes the cheese."
+  }
+}
+
+// Gives “a”, “b” and “c”.
+fn quoted(words: [Word]) -> Text {
+  var parts = words.map(word => "“{word.text}”")
+  last = parts.pop() else ""
+  if parts.is_empty() { last } else { "{parts.join(", ")} and {last}" }
+}
+
+expect quoted([:honey]) == "“honey”"
+expect quoted([:o, :crow, :far]) == "“O”, “Crow” and “far”"
