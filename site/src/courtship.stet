@@ -1,5 +1,7 @@
 // The fox's visit to one crow.
 import icons { Icon }
+import ./art/scene { Scene }
+import ./mood { mood_after }
 import ./rules/crows { Crow }
 import ./rules/draft { Draft }
 import ./rules/puzzle { Outcome }
@@ -22,6 +24,7 @@ pub view Courtship(crow: Crow) {
     change(edit @draft)
   }
 
+  <Scene crow={crow} mood={@outcome.map(mood_after) else :watching} praise={0}/>
   <section class="desk">
     <p class="narration" role="status">
       if @outcome is some(outcome) {

@@ -1,5 +1,5 @@
 import test_tabs { css, open_tab }
-import ./playing { draft, narration, pick, say }
+import ./playing { draft, narration, pick, picture, say }
 
 with test_tabs
 
@@ -41,4 +41,16 @@ test "dragging a tile moves it, and doesn't remove it" {
   pick(tab, "Crow elegant O")
   tab.drag("Remove word 3, O", "Remove word 1, Crow")
   expect draft(tab) == "O Crow elegant"
+}
+
+test "the picture shows how she took the speech, until the draft is changed" {
+  tab = open_tab("/")
+  say(tab, "Crow")
+  expect picture(tab) == "Miss Pinfeather is offended." and tab.texts(css(".murmur")) == ["Mmph!"]
+  say(tab, "O")
+  expect picture(tab) == "Miss Pinfeather waits for more."
+  say(tab, "O Crow")
+  expect picture(tab) == "Miss Pinfeather is pleased, but keeps her beak shut."
+  pick(tab, "your")
+  expect picture(tab) == "Miss Pinfeather holds her cheese and eyes the fox."
 }

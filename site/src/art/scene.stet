@@ -1,0 +1,33 @@
+import ../mood { Mood }
+import ../rules/crows { Crow }
+import ./cheese { Cheese }
+import ./crow { CrowFigure }
+import ./fox { FoxFigure }
+
+// `praise` is how many words she has just enjoyed.
+pub view Scene(crow: Crow, mood: Mood, praise: Int) {
+  // Each word puffs her up a little less than the last, so that there's always room for another.
+  live pride = F64(praise) / F64(praise + 5)
+
+  <svg
+    class="scene {mood.name}"
+    viewBox="0 0 900 300"
+    preserveAspectRatio="xMaxYMid slice"
+    role="img"
+    aria-label="{crow.name} {mood.description}."
+  >
+    <g transform="translate(660 182)"><CrowFigure hat={crow.hat} mood={mood} pride={@pride}/></g>
+    <g transform="translate(470 290)"><FoxFigure mood={mood}/></g>
+    <g class="prize"><g transform="translate(572 104)"><Cheese/></g></g>
+    if not mood.murmur.is_empty() {
+      <g class="murmur" transform="translate(508 44)"><Bubble key={mood} text={mood.murmur}/></g>
+    }
+  </svg>
+}
+
+view Bubble(text: Str) {
+  <g class="bubble">
+    <path d="M-40 -20 H40 a20 20 0 0 1 6 39 l12 15 l-28 -14 H-40 a20 20 0 0 1 0 -40Z"/>
+    <text y="7">{text}</text>
+  </g>
+}

@@ -1,0 +1,18 @@
+import ./rules/puzzle { Outcome }
+
+// She has a cheese in her beak, so she can only murmur until she forgets herself.
+pub table Mood | murmur: Str | description: Str {
+  watching     | ""          | "holds her cheese and eyes the fox"
+  preening     | ""          | "preens"
+  offended     | "Mmph!"     | "is offended"
+  waiting      | "Mm-hm…?"   | "waits for more"
+  pleased      | "Mmmm."     | "is pleased, but keeps her beak shut"
+  singing      | "CAW!"      | "sings, and has dropped her cheese"
+}
+
+pub table mood_after(outcome: Outcome) -> Mood {
+  :interrupted(_) => :offended
+  :unfinished     => :waiting
+  :lacking        => :pleased
+  :won            => :singing
+}
