@@ -22,6 +22,14 @@ html, body {
   background: var(--table);
 }
 
+h1, h2, h3, p, figure {
+  margin: 0;
+}
+
+h2, h3 {
+  font-family: var(--font-heading);
+}
+
 .page {
   max-width: 82rem;
   margin: auto;
@@ -41,6 +49,12 @@ html, body {
 .masthead h1 {
   font-size: 1.75rem;
   font-style: italic;
+}
+
+.leaf {
+  border-radius: 1rem;
+  background: var(--paper);
+  box-shadow: 0 1px 2px #5b3a1426, 0 6px 20px #5b3a141a;
 }
 
 .eyebrow {

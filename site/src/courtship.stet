@@ -2,6 +2,7 @@
 import icons { Icon }
 import ./art/scene { Scene }
 import ./mood { mood_after }
+import ./plaque { Plaque }
 import ./rules/crows { Crow }
 import ./rules/draft { Draft }
 import ./rules/puzzle { Outcome }
@@ -13,6 +14,7 @@ pub view Courtship(crow: Crow) {
   live puzzle = crow.puzzle()
   var draft = Draft()
   var outcome: Outcome? = none
+  live mood = @outcome.map(mood_after) else :watching
 
   fn speak() {
     @outcome = @puzzle.hear(@draft.words())
@@ -24,40 +26,43 @@ pub view Courtship(crow: Crow) {
     change(edit @draft)
   }
 
-  <Scene crow={crow} mood={@outcome.map(mood_after) else :watching} praise={0}/>
-  <section class="desk">
-    <p class="narration" role="status">
-      if @outcome is some(outcome) {
-        {wording.reaction(@puzzle, @draft.words(), outcome)}
-      } else {
-        {crow.rumor}
-      }
-    </p>
-    <SpeechLine
-      draft={@draft}
-      on.remove={revise(it => it.remove(value))}
-      on.place_caret={revise(it => it.place_caret(value))}
-      on.move={revise(it => it.move(value.id, value.to.index))}
-    />
-    <div class="row">
-      <button class="ghost" disabled={@draft.caret == 0} on.click={revise(it => it.erase())}>
-        <Icon name={icons.delete}/>"Erase"
-      </button>
-      <button
-        class="ghost"
-        disabled={@draft.tiles.is_empty()}
-        on.click={revise(it => it = Draft())}
-      >
-        "Clear"
-      </button>
-      <button class="primary end" disabled={@draft.tiles.is_empty()} on.click={speak()}>
-        "Speak"
-      </button>
+  <section class="stage leaf">
+    <Scene crow={crow} mood={@mood} praise={0}/>
+    <Plaque crow={crow} required={@puzzle.required} speech={@draft.words()}/>
+    <div class="desk">
+      <p class="narration {@mood.name}" role="status">
+        if @outcome is some(outcome) {
+          {wording.reaction(@puzzle, @draft.words(), outcome)}
+        } else {
+          "She’ll listen until the first word that can’t belong to a compliment."
+        }
+      </p>
+      <SpeechLine
+        draft={@draft}
+        on.remove={revise(it => it.remove(value))}
+        on.place_caret={revise(it => it.place_caret(value))}
+        on.move={revise(it => it.move(value.id, value.to.index))}
+      />
+      <div class="row">
+        <button class="ghost" disabled={@draft.caret == 0} on.click={revise(it => it.erase())}>
+          <Icon name={icons.delete}/>"Erase"
+        </button>
+        <button
+          class="ghost"
+          disabled={@draft.tiles.is_empty()}
+          on.click={revise(it => it = Draft())}
+        >
+          "Clear"
+        </button>
+        <button class="primary end speak" disabled={@draft.tiles.is_empty()} on.click={speak()}>
+          "Speak"
+        </button>
+      </div>
+      <Tray
+        tiles={@puzzle.tiles()}
+        required={@puzzle.required}
+        on.pick={revise(it => it.add(value))}
+      />
     </div>
-    <Tray
-      tiles={@puzzle.tiles()}
-      required={@puzzle.required}
-      on.pick={revise(it => it.add(value))}
-    />
   </section>
 }

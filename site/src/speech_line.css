@@ -1,6 +1,7 @@
 .speech-line {
   position: relative;
-  min-height: 3.4rem;
+  /* There's room for a second row, so that the tray stays still while most speeches are built. */
+  min-height: 5.95rem;
   padding: 0.55rem 0.3rem;
   border: 1px solid var(--rule);
   border-radius: 0.7rem;

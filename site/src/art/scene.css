@@ -24,6 +24,6 @@
   85% { translate: -28px 84px; }
 }
 
-@media (max-width: 48rem) {
+@container (max-width: 36rem) {
   .scene { aspect-ratio: 1.9; }
 }

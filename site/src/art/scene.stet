@@ -3,6 +3,7 @@ import ../rules/crows { Crow }
 import ./cheese { Cheese }
 import ./crow { CrowFigure }
 import ./fox { FoxFigure }
+import ./wood { Wood }
 
 // `praise` is how many words she has just enjoyed.
 pub view Scene(crow: Crow, mood: Mood, praise: Int) {
@@ -16,6 +17,7 @@ pub view Scene(crow: Crow, mood: Mood, praise: Int) {
     role="img"
     aria-label="{crow.name} {mood.description}."
   >
+    <Wood sky={crow.sky}/>
     <g transform="translate(660 182)"><CrowFigure hat={crow.hat} mood={mood} pride={@pride}/></g>
     <g transform="translate(470 290)"><FoxFigure mood={mood}/></g>
     <g class="prize"><g transform="translate(572 104)"><Cheese/></g></g>

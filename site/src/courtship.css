@@ -1,0 +1,29 @@
+.stage {
+  position: relative;
+  container-type: inline-size;
+  overflow: clip;
+}
+
+.desk {
+  display: grid;
+  gap: 0.65rem;
+  padding: 0.75rem 1.1rem 1.1rem;
+}
+
+.narration {
+  font: 1.15rem/1.3 var(--font-heading);
+}
+
+.narration.offended { color: var(--refused); }
+.narration.pleased, .narration.singing { color: var(--heard); }
+
+.speak {
+  padding-inline: 1.4rem;
+  font-weight: 600;
+}
+
+/* Two lines are kept for the narration, so that the tiles don't move under a finger. */
+@container (max-width: 40rem) {
+  .desk { padding-inline: 0.7rem; }
+  .narration { min-height: 2.6em; font-size: 1rem; }
+}
