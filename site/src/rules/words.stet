@@ -1,4 +1,5 @@
 // Every word that the fox knows.
+import json { Json }
 
 // The tray shows the tiles in groups, one for each kind, in this order.
 pub table Kind | label: Str {
@@ -55,6 +56,8 @@ pub table Word | text: Str   | kind: Kind {
   forever      | "forever"   | :seal
   amen         | "amen"      | :seal
 }
+
+Word is Json
 
 pub fn Kind.words(self) -> List<Word> { Word.all.filter(word => word.kind == self) }
 

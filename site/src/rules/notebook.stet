@@ -1,0 +1,116 @@
+// What the fox has tried on one crow, and what he can tell from that.
+import json { Json }
+import ./grammar { Grammar }
+import ./lemmas
+import ./puzzle { Outcome, Puzzle }
+import ./words { Word }
+
+// The part of a notebook that's saved. Her answers aren't, since they can be worked out again.
+pub data Notes { speeches: List<List<Word>> = [] }
+Notes is Json
+
+// A speech that's repeated teaches nothing, so it isn't counted again.
+pub fn Notes.record(edit self, speech: [Word]) {
+  if not @speeches.any(earlier => earlier == speech) { @speeches.push(speech) }
+}
+
+pub data Entry { speech: List<Word>, outcome: Outcome }
+
+pub fn Entry.new(puzzle: Puzzle, speech: [Word]) -> Entry {
+  claim is_true_to(puzzle.grammar, result)
+
+  outcome = puzzle.hear(speech)
+  prove every heard in 0..=speech.size {
+    if not puzzle.grammar.can_finish(speech[..heard]) { not puzzle.grammar.can_finish(speech) }
+  } by {
+    lemmas.stays_hopeless(puzzle.grammar, speech, heard)
+  }
+
+  Entry { speech, outcome }
+}
+
+pub spec fn is_true_to(grammar: Grammar, entry: Entry) -> Bool {
+  if entry.outcome is :interrupted(at) {
+    at < entry.speech.size
+      and (every heard in 0..=at { grammar.can_finish(entry.speech[..heard]) })
+      and not grammar.can_finish(entry.speech[..at + 1])
+  } else {
+    every heard in 0..=entry.speech.size { grammar.can_finish(entry.speech[..heard]) }
+  }
+}
+
+// How many words she preened for.
+pub fn Entry.heard(self) -> Int {
+  if @outcome is :interrupted(at) { at } else { @speech.size }
+}
+
+// The words that the fox got to say, which include the one that she interrupted.
+pub fn Entry.spoken(self) -> [Word] {
+  if @outcome is :interrupted(at) { @speech[..at + 1] } else { @speech }
+}
+
+pub type Notebook { pub readonly puzzle: Puzzle, pub readonly entries: List<Entry> }
+  claim every entry in @entries { is_true_to(@puzzle.grammar, entry) }
+
+pub fn Notebook.new(take puzzle: Puzzle, notes: Notes) -> Notebook {
+  var entries = List<Entry>()
+  for speech in notes.speeches { entries.push(Entry(puzzle, speech)) }
+  Notebook { puzzle, entries }
+}
+
+// She has preened for the first `heard` words of a speech before, and may have refused the next.
+pub data Precedent { heard: Int = 0, is_refused: Bool = false }
+
+// Goes only by the entries, so it never tells the fox anything that he hasn't found out.
+pub fn Notebook.precedent(self, speech: [Word]) -> Precedent {
+  // It never misleads him either.
+  claim 0 <= result.heard <= speech.size
+  claim result.heard == 0 or @puzzle.grammar.can_finish(speech[..result.heard])
+  claim if result.is_refused {
+    result.heard < speech.size and not @puzzle.grammar.can_finish(speech[..result.heard + 1])
+  }
+
+  var heard = 0
+  for entry in @entries {
+    invariant 0 <= heard <= speech.size
+    invariant heard == 0 or @puzzle.grammar.can_finish(speech[..heard])
+
+    shared = shared_opening(entry.speech, speech)
+    if entry.outcome is :interrupted(at) and shared > at {
+      prove speech[..at] == entry.speech[..at] and speech[..at + 1] == entry.speech[..at + 1]
+      return Precedent { heard: at, is_refused: true }
+    }
+
+    heard = max(heard, shared)
+  }
+
+  Precedent { heard }
+}
+
+// How many words two speeches have in common before they part.
+fn shared_opening(one: [Word], other: [Word]) -> Int {
+  claim 0 <= result <= min(one.size, other.size) and one[..result] == other[..result]
+
+  var count = 0
+  while count < min(one.size, other.size) and one[count] == other[count] { count += 1 }
+  count
+}
+
+// A word is `wasted` if it comes after one that she refuses.
+pub type Mark = untried | heard | refused | wasted
+
+pub fn Precedent.mark(self, at: Int) -> Mark {
+  if at < @heard { return :heard }
+  if not @is_refused { return :untried }
+  if at == @heard { :refused } else { :wasted }
+}
+
+// The words that she has already interrupted just after this opening.
+pub fn Notebook.refused_after(self, opening: [Word]) -> List<Word> {
+  @entries
+    .filter(
+      entry => entry.outcome == :interrupted(opening.size)
+        and entry.speech[..opening.size] == opening
+    )
+    .map(entry => entry.speech[opening.size])
+}
