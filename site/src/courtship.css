@@ -1,3 +1,21 @@
+.courtship {
+  display: grid;
+  grid-template-columns: minmax(0, 1fr);
+  gap: 1rem;
+}
+
+aside {
+  display: flex;
+  flex-direction: column;
+  gap: 1rem;
+}
+
+/* Beside the stage, the notebook takes the stage's height and scrolls. */
+@media (width > 62rem) {
+  .courtship { grid-template-columns: minmax(0, 1fr) 20.5rem; }
+  aside { contain: size; }
+}
+
 .stage {
   position: relative;
   container-type: inline-size;

@@ -2,7 +2,7 @@
   position: relative;
   /* There's room for a second row, so that the tray stays still while most speeches are built. */
   min-height: 5.95rem;
-  padding: 0.55rem 0.3rem;
+  padding: 0.55rem 0 0.55rem 0.75rem;
   border: 1px solid var(--rule);
   border-radius: 0.7rem;
   outline: none;
@@ -29,8 +29,18 @@
   cursor: text;
 }
 
+.gap.leading { margin-left: -0.75rem; }
 .gap:hover { --bar: #c9b48c; }
 .gap.caret { --bar: var(--fox); }
+
+.heard { box-shadow: 0 4px 0 var(--heard); }
+.wasted { opacity: 0.45; }
+
+.refused {
+  box-shadow: 0 4px 0 var(--refused);
+  color: var(--refused);
+  text-decoration: line-through;
+}
 
 .selected {
   outline: 2px dashed var(--refused);

@@ -1,51 +1,50 @@
 import extra/sortable { Sortable }
-import ./rules/draft { Draft }
+import ./rules/words { Word }
+import ./visit { visit }
 
 // The tiles of the draft. Each can be dragged or clicked away, and the gaps take the caret.
-pub view SpeechLine(
-  draft: Draft,
-  on.remove: Int,
-  on.place_caret: Int,
-  on.move: sortable.Move<Int>,
-) {
+pub view SpeechLine(game: visit) {
   <div class="speech-line" tabindex="-1">
-    if draft.tiles.is_empty() {
+    if game.speech.is_empty() {
       <p class="placeholder">"Pick tiles below to begin a compliment…"</p>
     }
     <Sortable
-      items={draft.tiles}
+      items={game.draft.tiles}
       id={tile => tile.id}
       name={tile => tile.word.text}
       label="Your speech"
       flow={:across}
-      on.move={on.move(value)}
+      on.move={game.revise(it => it.move(value.id, value.to.index))}
     >
       view row(tile) {
-        at = draft.tiles.find_where(other => other.id == tile.id) else return
-        if at == 0 {
-          <Gap draft={draft} at={0} on.choose={on.place_caret(0)}/>
-        }
-        <button
-          type="button"
-          class="plain tile kind-{tile.word.kind.name}"
-          class.selected={draft.is_replacing and draft.caret == at + 1}
-          aria-label="Remove word {at + 1}, {tile.word.text}"
-          on.click={on.remove(at)}
-        >
-          {tile.word.text}
-        </button>
-        <Gap draft={draft} at={at + 1} on.choose={on.place_caret(at + 1)}/>
+        at = game.draft.tiles.find_where(other => other.id == tile.id) else return
+        if at == 0 { <Gap game={game} at={0}/> }
+        <PlacedTile game={game} at={at} word={tile.word}/>
+        <Gap game={game} at={at + 1}/>
       }
     </Sortable>
   </div>
 }
 
-view Gap(draft: Draft, at: Int, on.choose) {
+view PlacedTile(game: visit, at: Int, word: Word) {
+  <button
+    type="button"
+    class="plain tile kind-{word.kind.name} {game.mark(at).name}"
+    class.selected={game.draft.is_replacing and game.draft.caret == at + 1}
+    aria-label="Remove word {at + 1}, {word.text}"
+    on.click={game.revise(it => it.remove(at))}
+  >
+    {word.text}
+  </button>
+}
+
+view Gap(game: visit, at: Int) {
   <button
     type="button"
     class="plain gap"
-    class.caret={draft.caret == at and not draft.is_replacing}
+    class.leading={at == 0}
+    class.caret={game.draft.caret == at and not game.draft.is_replacing}
     aria-label={if at == 0 { "Insert at the start" } else { "Insert after word {at}" }}
-    on.click={on.choose()}
+    on.click={game.revise(it => it.place_caret(at))}
   ></button>
 }

@@ -11,6 +11,11 @@
   margin-top: 0.15rem;
 }
 
+.refused {
+  opacity: 0.45;
+  text-decoration: line-through;
+}
+
 /* A required word wears a crumb of cheese. */
 .required::after {
   content: "";

@@ -1,9 +1,19 @@
 // The sentences in which the page tells the story.
+import ./rules/notebook { Entry, Precedent }
 import ./rules/puzzle { Outcome, Puzzle }
 import ./rules/words { Word }
 
-pub fn reaction(puzzle: Puzzle, speech: [Word], outcome: Outcome) -> Text {
-  match outcome {
+pub fn prospect(speech: [Word], precedent: Precedent) -> Text {
+  if precedent.is_refused {
+    return "You’ve begun this way before, and she stopped you at “{speech[precedent.heard].text}”."
+  }
+
+  "She’ll listen until the first word that can’t belong to a compliment."
+}
+
+pub fn reaction(puzzle: Puzzle, entry: Entry) -> Text {
+  speech = entry.speech
+  match entry.outcome {
     :interrupted(at) =>
       "She cuts you off at word {at + 1}, “{speech[at].text}”. No ending could save that."
     :unfinished => "So far, so good. She leans in and waits for the rest."
@@ -11,6 +21,13 @@ pub fn reaction(puzzle: Puzzle, speech: [Word], outcome: Outcome) -> Text {
       "A proper compliment! But she still longs to hear {quoted(puzzle.missing_from(speech))}."
     :won => "Overcome, she opens her beak to sing, and down comes the cheese."
   }
+}
+
+pub table verdict(outcome: Outcome) -> Str {
+  :interrupted(_) => "Cut off"
+  :unfinished     => "She waited for more"
+  :lacking        => "A whole compliment"
+  :won            => "She dropped the cheese"
 }
 
 // Gives “a”, “b” and “c”.

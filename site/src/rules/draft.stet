@@ -23,6 +23,11 @@ pub fn Draft.new(speech: [Word] = []) -> Draft {
 
 pub fn Draft.words(self) -> List<Word> { @tiles.map(tile => tile.word) }
 
+// The words that will come before the next one to be added.
+pub fn Draft.opening(self) -> List<Word> {
+  @words()[..if @is_replacing { @caret - 1 } else { @caret }]
+}
+
 pub fn Draft.add(edit self, word: Word) {
   if @is_replacing { @erase() }
   @tiles.insert(@caret, Tile { id: @next_id, word })

@@ -1,0 +1,55 @@
+import icons { Icon }
+import ./rules/notebook { Entry }
+import ./rules/words { Word, write }
+import ./wording
+
+const openers: List<List<Word>> = [
+  [:o, :crow],
+  [:o, :dazzling, :crow],
+  [:your, :voice, :be, :sweeter, :than, :honey],
+]
+
+// Every speech so far, with the newest first.
+pub view NotebookPage(entries: [Entry], on.reuse: List<Word>) {
+  <section class="notebook leaf">
+    <header>
+      <h2>"Fox’s notebook"</h2>
+      <span class="eyebrow tally">{entries.size.with_noun("speech", "speeches")}</span>
+    </header>
+    if entries.is_empty() {
+      <div class="advice">
+        <p>"Her rules are secret. Try short phrases, and see where she stops listening."</p>
+        <span class="eyebrow">"Old favorites to start with"</span>
+        for i, opener in openers key i {
+          <button class="opener" on.click={on.reuse(opener)}>"“{write(opener)}”"</button>
+        }
+      </div>
+    } else {
+      <ol reversed>
+        for number in reverse 0..entries.size {
+          entry = entries.get(number) else continue
+          <li><Line entry={entry} on.reuse={on.reuse(entry.speech[..entry.heard()])}/></li>
+        }
+      </ol>
+    }
+  </section>
+}
+
+view Line(entry: Entry, on.reuse) {
+  <button
+    class="plain entry"
+    title="Start a new speech from the words that she liked"
+    on.click={on.reuse()}
+  >
+    match entry.outcome {
+      :interrupted(_) => <span class="danger"><Icon name={icons.x}/></span>
+      :unfinished => <span class="muted"><Icon name={icons.ellipsis}/></span>
+      :lacking | :won => <span class="success"><Icon name={icons.check}/></span>
+    }
+    <span class="words">
+      {write(entry.speech[..entry.heard()])}
+      if entry.outcome is :interrupted(at) { " " <del>{entry.speech[at].text}</del> }
+    </span>
+    <small>{wording.verdict(entry.outcome)}</small>
+  </button>
+}

@@ -1,0 +1,71 @@
+import test_tabs { css, open_tab }
+import ./playing { draft, narration, pick, say }
+
+with test_tabs
+
+test "the notebook lists each speech once, newest first, as far as it got" {
+  tab = open_tab("/")
+  for text in ["O Crow", "O elegant", "O Crow Duchess your voice", "O Crow", "O Crow Duchess"] {
+    say(tab, text)
+  }
+
+  tab.reload()
+  expect tab.texts(css(".entry .words")) == ["O Crow Duchess", "O elegant", "O Crow"]
+  expect tab.texts(css(".entry del")) == ["Duchess"]
+  expect tab.texts(css(".entry small")) == ["Cut off", "She waited for more", "A whole compliment"]
+  expect tab.texts(css(".tally")) == ["3 speeches"]
+}
+
+test "an empty notebook suggests openers, and an entry gives back the words that she liked" {
+  tab = open_tab("/")
+  tab.click("“O dazzling Crow”")
+  expect draft(tab) == "O dazzling Crow"
+  say(tab, "your gaze is honey than")
+  tab.click(css(".entry"))
+  expect draft(tab) == "your gaze is"
+}
+
+test "the draft and the tray are marked with what the notebook knows" {
+  tab = open_tab("/")
+  say(tab, "O Crow Duchess")
+  expect tab.texts(css(".tray .refused")) == ["Duchess"]
+  tab.click("Clear")
+  expect tab.texts(css(".tray .refused")) == []
+  pick(tab, "O Crow Duchess your")
+  expect tab.texts(css(".speech-line .heard")) == ["O", "Crow"]
+  expect tab.texts(css(".speech-line .refused")) == ["Duchess"]
+  expect tab.texts(css(".speech-line .wasted")) == ["your"]
+  expect narration(tab) == "You’ve begun this way before, and she stopped you at “Duchess”."
+}
+
+test "a mistake that hasn't been tried isn't given away" {
+  tab = open_tab("/")
+  say(tab, "O Crow Duchess")
+  pick(tab, "Empress")
+  expect tab.texts(css(".speech-line .untried")) == ["Empress"]
+}
+
+test "two tabs write in the same notebook" {
+  (one, other) = (open_tab("/"), open_tab("/"))
+  say(one, "O")
+  say(other, "your")
+  say(one, "O Crow")
+  expect other.texts(css(".entry .words")) == ["O Crow", "your", "O"]
+}
+
+test "the game starts afresh if what's saved can't be read" {
+  tab = open_tab("/")
+  say(tab, "O")
+  tab.store(:local, "flatter-a-crow", "rubbish")
+  tab.reload()
+  say(tab, "O Crow")
+  expect tab.texts(css(".entry .words")) == ["O Crow"]
+}
+
+test "the game goes on when storage is full" {
+  tab = open_tab("/")
+  tab.set_storage_full(true)
+  say(tab, "O")
+  say(tab, "O Crow")
+  expect tab.texts(css(".entry .words")) == ["O Crow", "O"]
+}
