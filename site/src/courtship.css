@@ -36,7 +36,7 @@ aside {
 .narration.pleased, .narration.singing { color: var(--heard); }
 
 .speak {
-  padding-inline: 1.4rem;
+  min-width: 6rem;
   font-weight: 600;
 }
 

@@ -13,7 +13,12 @@ pub view Courtship(crow: Crow) {
 
   <main class="courtship">
     <section class="stage leaf">
-      <Scene crow={crow} mood={@game.mood} praise={0}/>
+      <Scene
+        crow={crow}
+        mood={@game.mood}
+        praise={@game.praise}
+        word={@game.saying.map(at => @game.speech[at])}
+      />
       <Plaque crow={crow} required={@game.puzzle.required} speech={@game.speech}/>
       <div class="desk">
         <p class="narration {@game.mood.name}" role="status">{@game.narration}</p>
@@ -37,7 +42,7 @@ view Composer(game: visit) {
       "Clear"
     </button>
     <button class="primary end speak" disabled={game.speech.is_empty()} on.click={game.speak()}>
-      "Speak"
+      if game.saying is none { "Speak" } else { "Skip" }
     </button>
   </div>
   <Tray

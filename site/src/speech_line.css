@@ -34,6 +34,7 @@
 .gap.caret { --bar: var(--fox); }
 
 .heard { box-shadow: 0 4px 0 var(--heard); }
+.saying { translate: 0 -0.3rem; box-shadow: 0 4px 10px #0004; }
 .wasted { opacity: 0.45; }
 
 .refused {

@@ -31,6 +31,7 @@ view PlacedTile(game: visit, at: Int, word: Word) {
     type="button"
     class="plain tile kind-{word.kind.name} {game.mark(at).name}"
     class.selected={game.draft.is_replacing and game.draft.caret == at + 1}
+    class.saying={game.saying == at}
     aria-label="Remove word {at + 1}, {word.text}"
     on.click={game.revise(it => it.remove(at))}
   >

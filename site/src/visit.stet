@@ -3,44 +3,97 @@ import ./mood { Mood, mood_after }
 import ./progress
 import ./rules/crows { Crow }
 import ./rules/draft { Draft }
-import ./rules/notebook { Entry, Mark, Notebook }
+import ./rules/notebook { Entry, Mark, Notebook, Notes, Precedent }
 import ./rules/words { Word }
 import ./wording
 
+// The fox hurries through words that she has heard before, and lingers where there's suspense.
+const familiar_word_time = 110ms
+const new_word_time = 430ms
+
+// A speech is saved as it begins, so that it counts even if the page is closed halfway. Until it's
+// over, the page shows `earlier_notes`, which don't give away how it ends.
+type Stage = composing | reciting(said: Int, earlier_notes: Notes) | answered(Entry)
+
 pub helper visit(crow: Crow) {
+  var stage = Stage.composing
+  pub var draft = Draft()
+
   pub live puzzle = crow.puzzle()
   pub live tiles: List<Word> = @puzzle.tiles()
-  pub live notebook = Notebook(@puzzle, progress.notes_on(crow.number))
-
-  pub var draft = Draft()
   pub live speech: List<Word> = @draft.words()
-  live precedent = @notebook.precedent(@speech)
 
-  // The speech that was just made. It's forgotten as soon as the draft is touched.
-  pub var latest: Entry? = none
-
-  pub live mood: Mood = if @latest is some(entry) { mood_after(entry.outcome) } else { :watching }
-
-  pub live narration: Text = if @latest is some(entry) {
-    wording.reaction(@puzzle, entry)
+  live notes = if @stage is :reciting(_, earlier) {
+    earlier
   } else {
-    wording.prospect(@speech, @precedent)
+    progress.notes_on(crow.number)
   }
 
-  pub fn mark(at: Int) -> Mark { @precedent.mark(at) }
+  pub live notebook = Notebook(@puzzle, @notes)
+  live precedent = @notebook.precedent(@speech)
 
+  // The position of the word that the fox is saying.
+  pub live saying: Int? = if @stage is :reciting(said, _) { said } else { none }
+
+  pub live mood: Mood = match @stage {
+    :composing => :watching
+    :reciting(_, _) => :preening
+    :answered(entry) => mood_after(entry.outcome)
+  }
+
+  // How many words she's basking in.
+  pub live praise: Int = match @stage {
+    :composing => 0
+    :reciting(said, _) => said
+    :answered(entry) => if entry.outcome is :interrupted(_) { 0 } else { entry.heard() }
+  }
+
+  pub live narration: Text = match @stage {
+    :composing => wording.prospect(@speech, @precedent)
+    :reciting(_, _) => "She closes her eyes and preens…"
+    :answered(entry) => wording.reaction(@puzzle, entry)
+  }
+
+  pub fn mark(at: Int) -> Mark {
+    if @saying is some(heard) { Precedent { heard }.mark(at) } else { @precedent.mark(at) }
+  }
+
+  // Changing the draft ends any recital of it.
   pub fn revise(change: fn(edit Draft)) {
-    @latest = none
+    recite.stop()
+    @stage = :composing
     change(edit @draft)
   }
 
   pub fn start_from(words: [Word]) { revise(it => it = Draft(words)) }
 
+  // Begins the speech, or skips to her answer if it has already begun.
   pub fn speak() {
     if @speech.is_empty() { return }
     entry = Entry(@puzzle, @speech)
+    if recite.running {
+      recite.stop()
+      answer(entry)
+    } else {
+      recite(entry)
+    }
+  }
+
+  action recite(entry: Entry) {
+    skip if running
+
+    (earlier_notes, familiar) = (@notes, @precedent.heard)
     progress.record_speech(crow.number, entry.spoken())
+    for said in 0..entry.spoken().size {
+      @stage = :reciting(said, earlier_notes)
+      await sleep(if said < familiar { familiar_word_time } else { new_word_time })
+    }
+
+    answer(entry)
+  }
+
+  fn answer(entry: Entry) {
     if entry.outcome is :interrupted(at) { @draft.select(at) }
-    @latest = entry
+    @stage = :answered(entry)
   }
 }

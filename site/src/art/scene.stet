@@ -1,12 +1,13 @@
 import ../mood { Mood }
 import ../rules/crows { Crow }
+import ../rules/words { Word }
 import ./cheese { Cheese }
 import ./crow { CrowFigure }
 import ./fox { FoxFigure }
 import ./wood { Wood }
 
-// `praise` is how many words she has just enjoyed.
-pub view Scene(crow: Crow, mood: Mood, praise: Int) {
+// `praise` is how many words she has just enjoyed, and `word` is the one that the fox is saying.
+pub view Scene(crow: Crow, mood: Mood, praise: Int, word: Word?) {
   // Each word puffs her up a little less than the last, so that there's always room for another.
   live pride = F64(praise) / F64(praise + 5)
 
@@ -23,6 +24,11 @@ pub view Scene(crow: Crow, mood: Mood, praise: Int) {
     <g class="prize"><g transform="translate(572 104)"><Cheese/></g></g>
     if not mood.murmur.is_empty() {
       <g class="murmur" transform="translate(508 44)"><Bubble key={mood} text={mood.murmur}/></g>
+    }
+    if word is some(spoken) {
+      <g class="flattery" transform="translate(402 106)">
+        <Bubble key={praise} text={spoken.text}/>
+      </g>
     }
   </svg>
 }

@@ -1,0 +1,60 @@
+import test_tabs { css, open_tab, wait }
+import ./playing { draft, pick, picture, say }
+
+with test_tabs
+
+test "she preens word by word, and nothing gives away the interruption before it comes" {
+  tab = open_tab("/")
+  pick(tab, "O Crow Duchess your")
+  tab.click("Speak")
+  wait(200ms)
+  for said, word in ["O", "Crow", "Duchess"] {
+    expect tab.texts(css(".flattery")) == [word] and tab.texts(css(".saying")) == [word]
+    expect picture(tab) == "Miss Pinfeather preens."
+    expect tab.count(css(".heard")) == said and tab.count(css(".entry, .refused")) == 0
+    wait(new_word_time)
+  }
+
+  expect picture(tab) == "Miss Pinfeather is offended."
+  expect tab.count(css(".flattery")) == 0 and tab.count(css(".entry")) == 1
+}
+
+test "the fox hurries through an opening that she has heard before" {
+  tab = open_tab("/")
+  say(tab, "O Crow your")
+  pick(tab, "voice")
+  tab.click("Speak")
+  wait(400ms)
+  expect tab.texts(css(".flattery")) == ["voice"]
+}
+
+test "a recital can be skipped" {
+  tab = open_tab("/")
+  pick(tab, "O Crow your voice")
+  tab.click("Speak")
+  tab.click("Skip")
+  for _ in 0..2 {
+    expect picture(tab) == "Miss Pinfeather waits for more."
+    wait(1s)
+  }
+}
+
+test "editing during a recital ends it, and her answer doesn't land on the new draft" {
+  tab = open_tab("/")
+  pick(tab, "O Crow Duchess")
+  tab.click("Speak")
+  tab.click("Clear")
+  pick(tab, "your voice is")
+  wait(5s)
+  pick(tab, "sweeter")
+  expect draft(tab) == "your voice is sweeter"
+  expect tab.texts(css(".entry .words")) == ["O Crow Duchess"]
+}
+
+test "a speech counts even if the page is reloaded halfway through" {
+  tab = open_tab("/")
+  pick(tab, "O Crow")
+  tab.click("Speak")
+  tab.reload()
+  expect tab.texts(css(".entry .words")) == ["O Crow"]
+}
