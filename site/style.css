@@ -57,6 +57,13 @@ h2, h3 {
   box-shadow: 0 1px 2px #5b3a1426, 0 6px 20px #5b3a141a;
 }
 
+:is(button, a.button):where(:not(.plain, .primary, .ghost, .danger)) {
+  border: 1px solid var(--rule);
+  background: var(--paper-shade);
+
+  &:hover { background: var(--table); }
+}
+
 .eyebrow {
   display: block;
   color: var(--faint-ink);

@@ -17,12 +17,13 @@ header {
 
 h2 { font-size: 1.2rem; }
 
+.sheet { overflow-y: auto; }
+
 .advice {
   display: grid;
   gap: 0.45rem;
   justify-items: start;
   padding: 0.9rem 1rem;
-  overflow-y: auto;
 }
 
 .advice p {
@@ -35,7 +36,6 @@ h2 { font-size: 1.2rem; }
 ol {
   margin: 0;
   padding: 0;
-  overflow-y: auto;
   list-style: none;
 }
 
@@ -62,5 +62,5 @@ del { color: var(--refused); font-weight: 700; text-decoration-thickness: 1px; }
 small { grid-column: 2; color: var(--faint-ink); font-size: 0.75rem; }
 
 @media (max-width: 62rem) {
-  ol { max-height: 24rem; }
+  .sheet { max-height: 24rem; }
 }

@@ -3,6 +3,9 @@ import ./rules/notebook { Entry }
 import ./rules/words { Word, write }
 import ./wording
 
+// The openers are suggested until the fox has made this many speeches.
+const beginners_speeches = 4
+
 const openers: List<List<Word>> = [
   [:o, :crow],
   [:o, :dazzling, :crow],
@@ -11,27 +14,30 @@ const openers: List<List<Word>> = [
 
 // Every speech so far, with the newest first.
 pub view NotebookPage(entries: [Entry], on.reuse: List<Word>) {
+  live untried = openers.filter(opener => not entries.any(entry => entry.speech == opener))
+
   <section class="notebook leaf">
     <header>
       <h2>"Fox’s notebook"</h2>
       <span class="eyebrow tally">{entries.size.with_noun("speech", "speeches")}</span>
     </header>
-    if entries.is_empty() {
-      <div class="advice">
-        <p>"Her rules are secret. Try short phrases, and see where she stops listening."</p>
-        <span class="eyebrow">"Old favorites to start with"</span>
-        for i, opener in openers key i {
-          <button class="opener" on.click={on.reuse(opener)}>"“{write(opener)}”"</button>
-        }
-      </div>
-    } else {
+    <div class="sheet">
       <ol reversed>
         for number in reverse 0..entries.size {
           entry = entries.get(number) else continue
           <li><Line entry={entry} on.reuse={on.reuse(entry.speech[..entry.heard()])}/></li>
         }
       </ol>
-    }
+      if entries.size < beginners_speeches and not @untried.is_empty() {
+        <div class="advice">
+          <p>"Her rules are secret. Try short phrases, and see where she stops listening."</p>
+          <span class="eyebrow">"Old favorites to start with"</span>
+          for i, opener in @untried key i {
+            <button class="opener" on.click={on.reuse(opener)}>"“{write(opener)}”"</button>
+          }
+        </div>
+      }
+    </div>
   </section>
 }
 

@@ -23,6 +23,8 @@ test "an empty notebook suggests openers, and an entry gives back the words that
   say(tab, "your gaze is honey than")
   tab.click(css(".entry"))
   expect draft(tab) == "your gaze is"
+  say(tab, "O Crow")
+  expect tab.texts(css(".opener")) == ["“O dazzling Crow”", "“your voice is sweeter than honey”"]
 }
 
 test "the draft and the tray are marked with what the notebook knows" {
