@@ -1,8 +1,11 @@
 import icons { Icon }
 import ./art/scene { Scene }
+import ./gossip { Gossip }
 import ./notebook_page { NotebookPage }
 import ./plaque { Plaque }
+import ./progress
 import ./rules/crows { Crow }
+import ./rules/secrets { secrets_of }
 import ./speech_line { SpeechLine }
 import ./tray { Tray }
 import ./visit { visit }
@@ -27,6 +30,13 @@ pub view Courtship(crow: Crow) {
     </section>
     <aside>
       <NotebookPage entries={@game.notebook.entries} on.reuse={@game.start_from(value)}/>
+      <Gossip
+        secrets={secrets_of(crow.taste)}
+        solution={@game.puzzle.solution}
+        hints={@game.notes.hints}
+        can_ask={@game.saying is none}
+        on.ask={progress.record_hint(crow.number)}
+      />
     </aside>
   </main>
 }

@@ -15,3 +15,7 @@ pub fn notes_on(number: CrowNumber) -> Notes { @saved.value.notes.get(number) el
 pub fn record_speech(number: CrowNumber, speech: [Word]) {
   @saved.change(it => it.notes.get_or_insert(number, Notes {}).record(speech))
 }
+
+pub fn record_hint(number: CrowNumber) {
+  @saved.change(it => it.notes.get_or_insert(number, Notes {}).hints += 1)
+}

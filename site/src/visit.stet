@@ -23,7 +23,7 @@ pub helper visit(crow: Crow) {
   pub live tiles: List<Word> = @puzzle.tiles()
   pub live speech: List<Word> = @draft.words()
 
-  live notes = if @stage is :reciting(_, earlier) {
+  pub live notes: Notes = if @stage is :reciting(_, earlier) {
     earlier
   } else {
     progress.notes_on(crow.number)

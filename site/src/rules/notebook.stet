@@ -6,7 +6,7 @@ import ./puzzle { Outcome, Puzzle }
 import ./words { Word }
 
 // The part of a notebook that's saved. Her answers aren't, since they can be worked out again.
-pub data Notes { speeches: List<List<Word>> = [] }
+pub data Notes { speeches: List<List<Word>> = [], hints: Size = 0 }
 Notes is Json
 
 // A speech that's repeated teaches nothing, so it isn't counted again.

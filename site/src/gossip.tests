@@ -1,0 +1,31 @@
+import test_tabs { css, open_tab }
+import ./playing { picture, say }
+
+with test_tabs
+
+test "the wren tells one secret at a time, and a reload doesn't take it back" {
+  tab = open_tab("/")
+  expect tab.count(css(".told p")) == 0
+  tab.click("Ask for a hint")
+  tab.reload()
+  expect tab.texts(css(".told p"))
+    == ["Boasts go before “Crow” and titles after, one title for every boast."]
+}
+
+test "her last hint is a speech that wins" {
+  tab = open_tab("/")
+  for _ in 0..4 { tab.click("Ask for a hint") }
+  tab.click("Show an answer")
+  expect tab.count(css(".gossip button")) == 0
+  answer = tab.texts(css(".told p"))[4]
+  say(tab, answer.replace("She once fell for “", "").replace("”.", ""))
+  expect picture(tab) == "Miss Pinfeather sings, and has dropped her cheese."
+}
+
+test "no hint can be bought in the middle of a speech" {
+  tab = open_tab("/")
+  tab.click("O")
+  expect tab.is_enabled("Ask for a hint")
+  tab.click("Speak")
+  expect tab.is_disabled("Ask for a hint")
+}
