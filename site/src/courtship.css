@@ -24,7 +24,9 @@ aside {
 
 .desk {
   display: grid;
+  grid-template-columns: minmax(0, 1fr);
   gap: 0.65rem;
+  outline: none;
   padding: 0.75rem 1.1rem 1.1rem;
 }
 

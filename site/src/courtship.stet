@@ -5,9 +5,11 @@ import ./notebook_page { NotebookPage }
 import ./plaque { Plaque }
 import ./progress
 import ./rules/crows { Crow }
+import ./rules/score { par_for }
 import ./rules/secrets { secrets_of }
 import ./speech_line { SpeechLine }
 import ./tray { Tray }
+import ./victory { Victory }
 import ./visit { visit }
 
 // The whole game for one crow.
@@ -22,21 +24,36 @@ pub view Courtship(crow: Crow) {
         praise={@game.praise}
         word={@game.saying.map(at => @game.speech[at])}
       />
-      <Plaque crow={crow} required={@game.puzzle.required} speech={@game.speech}/>
-      <div class="desk">
+      <Plaque
+        crow={crow}
+        required={@game.puzzle.required}
+        speech={@game.win?.entry.speech else @game.speech}
+      />
+      <div class="desk" tabindex="-1">
         <p class="narration {@game.mood.name}" role="status">{@game.narration}</p>
-        <Composer game={@game}/>
+        if @game.win is some(win) {
+          <Victory crow={crow} win={win}/>
+        } else {
+          <Composer game={@game}/>
+        }
       </div>
     </section>
     <aside>
-      <NotebookPage entries={@game.notebook.entries} on.reuse={@game.start_from(value)}/>
-      <Gossip
-        secrets={secrets_of(crow.taste)}
-        solution={@game.puzzle.solution}
-        hints={@game.notes.hints}
-        can_ask={@game.saying is none}
-        on.ask={progress.record_hint(crow.number)}
+      <NotebookPage
+        entries={@game.notebook.entries}
+        par={par_for(crow.taste)}
+        is_won={@game.win is not none}
+        on.reuse={@game.start_from(value)}
       />
+      if @game.win is none {
+        <Gossip
+          secrets={secrets_of(crow.taste)}
+          solution={@game.puzzle.solution}
+          hints={@game.notes.hints}
+          can_ask={@game.saying is none}
+          on.ask={progress.record_hint(crow.number)}
+        />
+      }
     </aside>
   </main>
 }

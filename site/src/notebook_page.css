@@ -52,6 +52,7 @@ li {
   width: 100%;
   padding: 0.45rem 1rem;
   border-radius: 0;
+  opacity: 1;
   outline-offset: -2px;
   text-align: start;
 }

@@ -13,22 +13,30 @@ const openers: List<List<Word>> = [
 ]
 
 // Every speech so far, with the newest first.
-pub view NotebookPage(entries: [Entry], on.reuse: List<Word>) {
+pub view NotebookPage(entries: [Entry], par: Int, is_won: Bool, on.reuse: List<Word>) {
   live untried = openers.filter(opener => not entries.any(entry => entry.speech == opener))
 
   <section class="notebook leaf">
     <header>
       <h2>"Fox’s notebook"</h2>
-      <span class="eyebrow tally">{entries.size.with_noun("speech", "speeches")}</span>
+      <span class="eyebrow tally">
+        "{entries.size.with_noun("speech", "speeches")} · par {par}"
+      </span>
     </header>
     <div class="sheet">
       <ol reversed>
         for number in reverse 0..entries.size {
           entry = entries.get(number) else continue
-          <li><Line entry={entry} on.reuse={on.reuse(entry.speech[..entry.heard()])}/></li>
+          <li>
+            <Line
+              entry={entry}
+              can_reuse={not is_won}
+              on.reuse={on.reuse(entry.speech[..entry.heard()])}
+            />
+          </li>
         }
       </ol>
-      if entries.size < beginners_speeches and not @untried.is_empty() {
+      if not is_won and entries.size < beginners_speeches and not @untried.is_empty() {
         <div class="advice">
           <p>"Her rules are secret. Try short phrases, and see where she stops listening."</p>
           <span class="eyebrow">"Old favorites to start with"</span>
@@ -41,10 +49,11 @@ pub view NotebookPage(entries: [Entry], on.reuse: List<Word>) {
   </section>
 }
 
-view Line(entry: Entry, on.reuse) {
+view Line(entry: Entry, can_reuse: Bool, on.reuse) {
   <button
     class="plain entry"
-    title="Start a new speech from the words that she liked"
+    disabled={not can_reuse}
+    title={if can_reuse { "Start a new speech from the words that she liked" }}
     on.click={on.reuse()}
   >
     match entry.outcome {

@@ -13,7 +13,7 @@ test "the notebook lists each speech once, newest first, as far as it got" {
   expect tab.texts(css(".entry .words")) == ["O Crow Duchess", "O elegant", "O Crow"]
   expect tab.texts(css(".entry del")) == ["Duchess"]
   expect tab.texts(css(".entry small")) == ["Cut off", "She waited for more", "A whole compliment"]
-  expect tab.texts(css(".tally")) == ["3 speeches"]
+  expect tab.texts(css(".tally")) == ["3 speeches · par 8"]
 }
 
 test "an empty notebook suggests openers, and an entry gives back the words that she liked" {

@@ -16,3 +16,7 @@ pub fn say(tab: BrowserTab, text: Str) {
 pub fn draft(tab: BrowserTab) -> Text { tab.texts(css(".speech-line .tile")).join(" ") }
 pub fn narration(tab: BrowserTab) -> Text { tab.texts(css(".narration")).join("") }
 pub fn picture(tab: BrowserTab) -> Text { tab.name_of(css(".scene")) }
+
+pub fn win_first_crow(tab: BrowserTab) {
+  say(tab, "O elegant peerless Crow Duchess Empress your gaze is darker than midnight")
+}

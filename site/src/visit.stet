@@ -4,6 +4,7 @@ import ./progress
 import ./rules/crows { Crow }
 import ./rules/draft { Draft }
 import ./rules/notebook { Entry, Mark, Notebook, Notes, Precedent }
+import ./rules/score { Win, par_for, win_in }
 import ./rules/words { Word }
 import ./wording
 
@@ -32,23 +33,28 @@ pub helper visit(crow: Crow) {
   pub live notebook = Notebook(@puzzle, @notes)
   live precedent = @notebook.precedent(@speech)
 
+  pub live win: Win? = win_in(@notebook, @notes.hints, par_for(crow.taste))
+
+  // Once she's won, she stays won, even if that happened on another day or in another tab.
+  live shown: Stage = if @win is some(win) { :answered(win.entry) } else { @stage }
+
   // The position of the word that the fox is saying.
   pub live saying: Int? = if @stage is :reciting(said, _) { said } else { none }
 
-  pub live mood: Mood = match @stage {
+  pub live mood: Mood = match @shown {
     :composing => :watching
     :reciting(_, _) => :preening
     :answered(entry) => mood_after(entry.outcome)
   }
 
   // How many words she's basking in.
-  pub live praise: Int = match @stage {
+  pub live praise: Int = match @shown {
     :composing => 0
     :reciting(said, _) => said
     :answered(entry) => if entry.outcome is :interrupted(_) { 0 } else { entry.heard() }
   }
 
-  pub live narration: Text = match @stage {
+  pub live narration: Text = match @shown {
     :composing => wording.prospect(@speech, @precedent)
     :reciting(_, _) => "She closes her eyes and preens…"
     :answered(entry) => wording.reaction(@puzzle, entry)

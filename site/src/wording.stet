@@ -1,6 +1,7 @@
 // The sentences in which the page tells the story.
 import ./rules/notebook { Entry, Precedent }
 import ./rules/puzzle { Outcome, Puzzle }
+import ./rules/score { Win }
 import ./rules/words { Word }
 
 pub fn prospect(speech: [Word], precedent: Precedent) -> Text {
@@ -28,6 +29,15 @@ pub table verdict(outcome: Outcome) -> Str {
   :unfinished     => "She waited for more"
   :lacking        => "A whole compliment"
   :won            => "She dropped the cheese"
+}
+
+pub fn reward(win: Win, par: Int) -> Text {
+  effort = "You took {win.speeches.with_noun("speech", "speeches")}"
+  match win.wedges {
+    1 => "{effort}, and the wren takes two wedges for her gossip."
+    2 => "{effort} and no hints. The last wedge needed {par} or fewer."
+    else => "{effort} and no hints, and par was {par}. That earns every wedge."
+  }
 }
 
 // Gives “a”, “b” and “c”.

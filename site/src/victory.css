@@ -1,0 +1,34 @@
+/* It waits for the cheese to land. */
+.victory {
+  display: grid;
+  grid-template-columns: minmax(0, 1fr);
+  gap: 0.6rem;
+  animation: arrive 0.5s 0.6s backwards;
+}
+
+header {
+  display: flex;
+  flex-wrap: wrap;
+  gap: 0.6rem 1rem;
+  align-items: center;
+  padding: 0.8rem 1rem;
+  border: 1px solid #ecc95f;
+  border-radius: 0.7rem;
+  background: #fff1c2;
+}
+
+hgroup { flex: 1 1 14rem; margin: 0; }
+h2 { font-size: 1.45rem; }
+.reward { color: var(--faint-ink); }
+
+.secrets {
+  margin: 0;
+  padding-left: 1.1rem;
+  color: var(--faint-ink);
+  font: 1.03rem/1.35 var(--font-heading);
+}
+
+.quirk { color: var(--ink); }
+.quirk::marker { color: var(--fox); }
+
+@keyframes arrive { from { opacity: 0; translate: 0 0.5rem; } }

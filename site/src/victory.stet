@@ -1,0 +1,22 @@
+import ./rules/crows { Crow }
+import ./rules/score { Win, par_for }
+import ./rules/secrets { secrets_of }
+import ./wedges { Wedges }
+import ./wording
+
+// The fox's reward, and the rules that he was up against.
+pub view Victory(crow: Crow, win: Win) {
+  <section class="victory">
+    <header>
+      <Wedges count={win.wedges}/>
+      <hgroup>
+        <h2>"The {crow.cheese} is yours!"</h2>
+        <p class="reward">{wording.reward(win, par_for(crow.taste))}</p>
+      </hgroup>
+    </header>
+    <h3 class="eyebrow">"What she wanted all along"</h3>
+    <ul class="secrets">
+      for secret in secrets_of(crow.taste) { <li class.quirk={secret.is_quirk}>{secret.text}</li> }
+    </ul>
+  </section>
+}

@@ -1,0 +1,38 @@
+import test_tabs { css, open_tab }
+import ./playing { picture, say, win_first_crow }
+
+with test_tabs
+
+test "a win within par earns three wedges, shows her rules, and lasts" {
+  tab = open_tab("/")
+  for boasts in 0..7 { say(tab, "O {"elegant ".repeat(boasts)}") }
+  win_first_crow(tab)
+  tab.reload()
+  expect picture(tab) == "Miss Pinfeather sings, and has dropped her cheese."
+  expect tab.is_visible("The Cheddar is yours!")
+  expect tab.name_of(css(".wedges")) == "3 of 3 wedges"
+  expect tab.texts(css(".reward"))
+    == ["You took 8 speeches and no hints, and par was 8. That earns every wedge."]
+  expect tab.texts(css(".quirk"))
+    == ["Boasts go before “Crow” and titles after, one title for every boast."]
+  expect tab.count(css(".plaque .used")) == 3 and tab.count(css(".tray, .gossip")) == 0
+}
+
+test "one speech over par costs a wedge" {
+  tab = open_tab("/")
+  for boasts in 0..8 { say(tab, "O {"elegant ".repeat(boasts)}") }
+  win_first_crow(tab)
+  expect tab.name_of(css(".wedges")) == "2 of 3 wedges" and tab.count(css(".missed")) == 1
+  expect tab.texts(css(".reward"))
+    == ["You took 9 speeches and no hints. The last wedge needed 8 or fewer."]
+}
+
+test "a hint costs two wedges, however quick the win" {
+  tab = open_tab("/")
+  tab.click("Ask for a hint")
+  win_first_crow(tab)
+  expect tab.name_of(css(".wedges")) == "1 of 3 wedges"
+  expect tab.texts(css(".reward"))
+    == ["You took 1 speech, and the wren takes two wedges for her gossip."]
+  expect tab.count(css(".opener")) == 0 and tab.is_disabled(css(".entry"))
+}

@@ -1,0 +1,9 @@
+.wedges {
+  flex: none;
+  width: var(--wedges-width, 8rem);
+}
+
+.missed {
+  opacity: 0.22;
+  filter: grayscale(1);
+}
