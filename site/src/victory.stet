@@ -1,4 +1,6 @@
+import ./diagram { Diagram }
 import ./rules/crows { Crow }
+import ./rules/outline { outline_of }
 import ./rules/score { Win, par_for }
 import ./rules/secrets { secrets_of }
 import ./wedges { Wedges }
@@ -14,6 +16,9 @@ pub view Victory(crow: Crow, win: Win) {
         <p class="reward">{wording.reward(win, par_for(crow.taste))}</p>
       </hgroup>
     </header>
+    if outline_of(crow.taste.grammar(), win.entry.speech) is some(outline) {
+      <Diagram speech={win.entry.speech} outline={outline}/>
+    }
     <h3 class="eyebrow">"What she wanted all along"</h3>
     <ul class="secrets">
       for secret in secrets_of(crow.taste) { <li class.quirk={secret.is_quirk}>{secret.text}</li> }

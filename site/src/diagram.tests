@@ -1,0 +1,31 @@
+import test_tabs { BrowserTab, css, open_tab }
+import ./playing { win_first_crow }
+
+// Whether an arch starts over one word and comes down over the other.
+fn has_arch(tab: BrowserTab, opener: Str, closer: Str) -> Bool {
+  from = tab.attribute(css(".diagram .word", text: opener), "x") else return false
+  to = tab.attribute(css(".diagram .word", text: closer), "x") else return false
+  tab.count(css(".arch[d^='M {from} '][d$=' {to} 0']")) == 1
+}
+
+test "the winning speech is drawn with each boast arching to its title" with test_tabs {
+  tab = open_tab("/")
+  win_first_crow(tab)
+  expect tab.texts(css(".diagram .word")).join(" ")
+    == "O elegant peerless Crow Duchess Empress your gaze is darker than midnight"
+  expect tab.count(css(".arch")) == 3
+  expect has_arch(tab, "elegant", "Empress") and has_arch(tab, "peerless", "Duchess")
+  expect has_arch(tab, "darker", "midnight")
+  expect tab.texts(css(".bracket")) == ["greeting", "remark"]
+}
+
+test "a bracket is lowered only by those inside it" {
+  spans = [
+    Span { phrase: :greeting, first: 0, last: 1 },
+    Span { phrase: :aside, first: 4, last: 6 },
+    Span { phrase: :couplet, first: 8, last: 14 },
+    Span { phrase: :remark, first: 2, last: 14 },
+  ]
+
+  expect spans.map(span => row_of(span, spans)) == [0, 0, 0, 1]
+}

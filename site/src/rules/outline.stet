@@ -1,0 +1,80 @@
+// The structure of an accepted speech, for drawing. Nothing here affects who wins.
+import ./grammar { Grammar, Phrase, Rule, Symbol }
+import ./words { Kind, Word }
+
+// Both of these give positions in the speech. A tie joins a word to one that answers it.
+pub data Tie { opener: Int, closer: Int }
+pub data Span { phrase: Phrase, first: Int, last: Int }
+
+pub data Outline { ties: List<Tie> = [], spans: List<Span> = [] }
+
+// Returns none unless the grammar accepts the speech.
+pub fn outline_of(grammar: Grammar, speech: [Word]) -> Outline? {
+  readings = read_phrase(grammar, :speech, speech, 0)
+  readings.first_where(reading => reading.end == speech.size)?.outline
+}
+
+// One way to read the words up to `end`. `own_words` has the positions of those that the current
+// rule names itself, and doesn't leave to a phrase inside it.
+data Reading { end: Int, own_words: List<Int> = [], outline: Outline = Outline {} }
+
+fn read_phrase(grammar: Grammar, phrase: Phrase, speech: [Word], start: Int) -> List<Reading> {
+  grammar.rules
+    .filter(rule => rule.phrase == phrase)
+    .flat_map(rule => read_rule(grammar, rule, speech, start))
+}
+
+fn read_rule(grammar: Grammar, rule: Rule, speech: [Word], start: Int) -> List<Reading> {
+  var readings: List<Reading> = [Reading { end: start }]
+  for symbol in rule.body {
+    readings = readings.flat_map(reading => read_on(grammar, symbol, speech, reading))
+  }
+
+  for edit reading in readings {
+    reading.outline.ties += ties_among(reading.own_words, speech)
+    reading.outline.spans.push(Span { phrase: rule.phrase, first: start, last: reading.end - 1 })
+  }
+
+  readings
+}
+
+// Every way to carry a reading past one more symbol.
+fn read_on(grammar: Grammar, symbol: Symbol, speech: [Word], so_far: Reading) -> List<Reading> {
+  at = so_far.end
+  match symbol {
+    :one_of(choice) => {
+      if at == speech.size or not choice.has(speech[at]) { return [] }
+      [Reading { ..so_far, end: at + 1, own_words: so_far.own_words + [at] }]
+    }
+    :maybe(phrase) => [so_far] + read_on(grammar, :phrase(phrase), speech, so_far)
+    :phrase(phrase) => read_phrase(grammar, phrase, speech, at).map(inner => so_far.then(inner))
+  }
+}
+
+fn Reading.then(self, inner: Reading) -> Reading {
+  ties = @outline.ties + inner.outline.ties
+  spans = @outline.spans + inner.outline.spans
+  Reading { ..self, end: inner.end, outline: Outline { ties, spans } }
+}
+
+fn ties_among(positions: [Int], speech: [Word]) -> List<Tie> {
+  var ties = List<Tie>()
+  for place, opener in positions {
+    // A word that answers another opens nothing itself, even if it's the same word, as "far" is.
+    if ties.any(tie => tie.closer == opener) { continue }
+    for closer in positions[place + 1..] {
+      if answer_to(speech[opener].kind) == speech[closer].kind { ties.push(Tie { opener, closer }) }
+    }
+  }
+
+  ties
+}
+
+table answer_to(kind: Kind) -> Kind? {
+  :boast      => :title
+  :comparison => :treasure
+  :admirer    => :passion
+  :oath       => :seal
+  :stress     => :stress
+  else        => none
+}
