@@ -1,16 +1,16 @@
 // What the page tests do and read most often.
-import test_tabs { BrowserTab, css, wait }
+import test_tabs { BrowserTab, css }
 
 pub fn pick(tab: BrowserTab, text: Str) {
   for word in text.words() { tab.click(word) }
 }
 
-// Makes this speech in place of the draft, and waits for her answer.
+// Makes this speech in place of the draft, and skips to her answer.
 pub fn say(tab: BrowserTab, text: Str) {
   if not tab.is_disabled("Clear") { tab.click("Clear") }
   pick(tab, text)
   tab.click("Speak")
-  wait(30s)
+  tab.click("Skip")
 }
 
 pub fn draft(tab: BrowserTab) -> Text { tab.texts(css(".speech-line .tile")).join(" ") }

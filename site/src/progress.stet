@@ -1,8 +1,9 @@
 // What's kept in the browser between visits.
 import json { Json }
 import storage
-import ./rules/crows { CrowNumber }
-import ./rules/notebook { Notes }
+import ./rules/crows { Crow, CrowNumber }
+import ./rules/notebook { Notebook, Notes }
+import ./rules/score { Win, par_for, win_in }
 import ./rules/words { Word }
 
 data Progress { notes: Map<Int, Notes> = Map() }
@@ -11,6 +12,11 @@ Progress is Json
 live saved = storage.slot("flatter-a-crow", Progress {})
 
 pub fn notes_on(number: CrowNumber) -> Notes { @saved.value.notes.get(number) else Notes {} }
+
+pub fn win_over(crow: Crow) -> Win? {
+  notes = try @saved.value.notes.get(crow.number)
+  win_in(Notebook(crow.puzzle(), notes), notes.hints, par_for(crow.taste))
+}
 
 pub fn record_speech(number: CrowNumber, speech: [Word]) {
   @saved.change(it => it.notes.get_or_insert(number, Notes {}).record(speech))

@@ -3,6 +3,7 @@ import ./rules/crows { Crow }
 import ./rules/outline { outline_of }
 import ./rules/score { Win, par_for }
 import ./rules/secrets { secrets_of }
+import ./travel
 import ./wedges { Wedges }
 import ./wording
 
@@ -15,6 +16,11 @@ pub view Victory(crow: Crow, win: Win) {
         <h2>"The {crow.cheese} is yours!"</h2>
         <p class="reward">{wording.reward(win, par_for(crow.taste))}</p>
       </hgroup>
+      if travel.resident_after(crow.number) is some(next) {
+        <a class="button primary" href="?crow={next.number}">"Next crow"</a>
+      } else {
+        <button class="primary" on.click={travel.seek_wild_crow()}>"Find a wild crow"</button>
+      }
     </header>
     if outline_of(crow.taste.grammar(), win.entry.speech) is some(outline) {
       <Diagram speech={win.entry.speech} outline={outline}/>
