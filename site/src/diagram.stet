@@ -4,8 +4,7 @@ import ./rules/grammar { Phrase }
 import ./rules/outline { Outline, Span }
 import ./rules/words { Word, write }
 
-const letter_width = 7.2
-const word_gap = 11.0
+const word_gap = 10.0
 const bracket_height = 25.0
 
 // Where a word sits along the line.
@@ -16,12 +15,19 @@ fn Slot.middle(self) -> F64 { (@left + @right) / 2.0 }
 fn slots_for(speech: [Word]) -> List<Slot> {
   var slots = List<Slot>(), left = word_gap
   for word in speech {
-    right = left + F64(word.text.size) * letter_width
+    right = left + F64(word.text.bytes.sum(letter_width))
     slots.push(Slot { left, right })
     left = right + word_gap
   }
 
   slots
+}
+
+// These are rough, since fonts differ, so each word is then stretched to fit its slot.
+table letter_width(letter: u8) -> Int {
+  'f' or 'i' or 'l' or 'r' or 't' => 5
+  'm' or 'w' or 'A'..='Z'         => 12
+  else                            => 8
 }
 
 table label_of(phrase: Phrase) -> Str? {
@@ -64,7 +70,14 @@ pub view Diagram(speech: [Word], outline: Outline) {
         />
       }
       for at, word in speech key at {
-        <text class="word kind-{word.kind.name}" x={slots[at].middle()} y="18">{word.text}</text>
+        <text
+          class="word kind-{word.kind.name}"
+          x={slots[at].middle()}
+          y="18"
+          textLength={slots[at].right - slots[at].left}
+        >
+          {word.text}
+        </text>
       }
       for i, span in spans key i {
         <Bracket

@@ -5,7 +5,7 @@ pub table Mood | murmur: Str | description: Str {
   watching     | ""          | "holds her cheese and eyes the fox"
   preening     | ""          | "preens"
   offended     | "Mmph!"     | "is offended"
-  waiting      | "Mm-hm…?"   | "waits for more"
+  waiting      | "Mm-hm?"    | "waits for more"
   pleased      | "Mmmm."     | "is pleased, but keeps her beak shut"
   singing      | "CAW!"      | "sings, and has dropped her cheese"
 }

@@ -45,7 +45,7 @@ ul {
     width: 18.5rem;
     border: 0;
     border-radius: 0.7rem;
-    background: #fffaeeee;
+    background: var(--paper);
     box-shadow: 0 2px 10px #0002;
   }
 }

@@ -16,7 +16,11 @@ pub view Headwear(hat: Hat) {
       }
     }
     :tiara => {
-      <path d="M-16 3 L-17 -9 L-8 -5 L0 -19 L8 -5 L17 -9 L16 3 Q0 -3 -16 3Z" fill="#eef1fb"/>
+      <path
+        d="M-16 3 L-17 -9 L-8 -5 L0 -19 L8 -5 L17 -9 L16 3 Q0 -3 -16 3Z"
+        fill="#cfd6f2"
+        stroke="#6f78ad"
+      />
       <circle cy="-7" r="3.2" fill="#9b4fd0"/>
     }
     :wig => {

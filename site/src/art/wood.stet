@@ -34,11 +34,11 @@ pub view Wood(sky: Sky) {
         <circle class="glow" cx={star.x} cy={star.y} r={star.size}/>
       }
     } else {
-      <path class="cloud" d="M300 84 a17 17 0 0 1 22 -20 a25 25 0 0 1 46 -4 a18 18 0 0 1 26 24Z"/>
-      <path class="cloud" d="M318 150 a12 12 0 0 1 17 -13 a16 16 0 0 1 30 2 a9 9 0 0 1 12 11Z"/>
+      <path class="cloud" d="M340 74 a17 17 0 0 1 22 -20 a25 25 0 0 1 46 -4 a18 18 0 0 1 26 24Z"/>
+      <path class="cloud" d="M330 150 a12 12 0 0 1 17 -13 a16 16 0 0 1 30 2 a9 9 0 0 1 12 11Z"/>
     }
     <circle class="glow" cx="655" cy="112" r="116" opacity="0.22"/>
-    <circle class="glow" cx="655" cy="112" r="92" opacity="0.85"/>
+    <circle class="glow" cx="655" cy="112" r="92"/>
     <path class="far" d="M0 214 Q110 168 250 206 T520 210 T900 200 V300 H0Z"/>
     for i, fir in firs key i {
       <path

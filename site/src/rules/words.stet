@@ -6,8 +6,8 @@ pub table Kind | label: Str {
   call         | "Calls"
   boast        | "Boasts"
   title        | "Titles"
-  link         | "Little words"
   charm        | "Charms"
+  link         | "Little words"
   comparison   | "Comparisons"
   treasure     | "Treasures"
   stress       | "Stress"
