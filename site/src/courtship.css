@@ -32,15 +32,11 @@ aside {
 
 .narration {
   font: 1.15rem/1.3 var(--font-heading);
+  overflow-wrap: anywhere;
 }
 
 .narration.offended { color: var(--refused); }
 .narration.pleased, .narration.singing { color: var(--heard); }
-
-.speak {
-  min-width: 6rem;
-  font-weight: 600;
-}
 
 /* Two lines are kept for the narration, so that the tiles don't move under a finger. */
 @container (max-width: 40rem) {

@@ -1,5 +1,5 @@
-import icons { Icon }
 import ./art/scene { Scene }
+import ./composer { Composer }
 import ./gossip { Gossip }
 import ./notebook_page { NotebookPage }
 import ./plaque { Plaque }
@@ -7,8 +7,6 @@ import ./progress
 import ./rules/crows { Crow }
 import ./rules/score { par_for }
 import ./rules/secrets { secrets_of }
-import ./speech_line { SpeechLine }
-import ./tray { Tray }
 import ./victory { Victory }
 import ./visit { visit }
 
@@ -56,26 +54,4 @@ pub view Courtship(crow: Crow) {
       }
     </aside>
   </main>
-}
-
-view Composer(game: visit) {
-  <SpeechLine game={game}/>
-  <div class="row">
-    <button class="ghost" disabled={game.draft.caret == 0} on.click={game.revise(it => it.erase())}>
-      <Icon name={icons.delete}/>
-      "Erase"
-    </button>
-    <button class="ghost" disabled={game.speech.is_empty()} on.click={game.start_from([])}>
-      "Clear"
-    </button>
-    <button class="primary end speak" disabled={game.speech.is_empty()} on.click={game.speak()}>
-      if game.saying is none { "Speak" } else { "Skip" }
-    </button>
-  </div>
-  <Tray
-    tiles={game.tiles}
-    required={game.puzzle.required}
-    refused={game.notebook.refused_after(game.draft.opening())}
-    on.pick={game.revise(it => it.add(value))}
-  />
 }

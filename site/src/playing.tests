@@ -8,7 +8,7 @@ pub fn pick(tab: BrowserTab, text: Str) {
 // Makes this speech in place of the draft, and skips to her answer.
 pub fn say(tab: BrowserTab, text: Str) {
   if not tab.is_disabled("Clear") { tab.click("Clear") }
-  pick(tab, text)
+  tab.type("Type a word", "{text} ")
   tab.click("Speak")
   tab.click("Skip")
 }

@@ -5,6 +5,7 @@ import ./rules/crows { Crow }
 import ./rules/draft { Draft }
 import ./rules/notebook { Entry, Mark, Notebook, Notes, Precedent }
 import ./rules/score { Win, par_for, win_in }
+import ./rules/typing { read_typed, unknown_word }
 import ./rules/words { Word }
 import ./wording
 
@@ -19,6 +20,7 @@ type Stage = composing | reciting(said: Int, earlier_notes: Notes) | answered(En
 pub helper visit(crow: Crow) {
   var stage = Stage.composing
   pub var draft = Draft()
+  pub var typed = ""
 
   pub live puzzle = crow.puzzle()
   pub live tiles: List<Word> = @puzzle.tiles()
@@ -55,7 +57,7 @@ pub helper visit(crow: Crow) {
   }
 
   pub live narration: Text = match @shown {
-    :composing => wording.prospect(@speech, @precedent)
+    :composing => wording.prospect(@speech, @precedent, unknown_word(@typed, @tiles))
     :reciting(_, _) => "She closes her eyes and preens…"
     :answered(entry) => wording.reaction(@puzzle, entry)
   }
@@ -71,11 +73,26 @@ pub helper visit(crow: Crow) {
     change(edit @draft)
   }
 
-  pub fn start_from(words: [Word]) { revise(it => it = Draft(words)) }
+  pub fn start_from(words: [Word]) {
+    @typed = ""
+    revise(it => it = Draft(words))
+  }
+
+  pub fn pick(word: Word) {
+    @typed = ""
+    revise(it => it.add(word))
+  }
+
+  pub fn type_in(text: Str) {
+    found = read_typed(text, @tiles)
+    revise(it => for word in found.words { it.add(word) })
+    @typed = found.rest
+  }
 
   // Begins the speech, or skips to her answer if it has already begun.
   pub fn speak() {
-    if @speech.is_empty() { return }
+    if not @typed.is_empty() { type_in("{@typed} ") }
+    if @speech.is_empty() or not @typed.is_empty() { return }
     entry = Entry(@puzzle, @speech)
     if recite.running {
       recite.stop()

@@ -4,7 +4,8 @@ import ./rules/puzzle { Outcome, Puzzle }
 import ./rules/score { Win }
 import ./rules/words { Word }
 
-pub fn prospect(speech: [Word], precedent: Precedent) -> Text {
+pub fn prospect(speech: [Word], precedent: Precedent, unknown_word: Text?) -> Text {
+  if unknown_word is some(letters) { return "The fox has no tile for “{letters}”." }
   if precedent.is_refused {
     return "You’ve begun this way before, and she stopped you at “{speech[precedent.heard].text}”."
   }

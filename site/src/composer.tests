@@ -1,0 +1,48 @@
+import test_tabs { css, open_tab, role, wait }
+import ./playing { draft, narration }
+
+with test_tabs
+
+const field = "Type a word"
+
+test "Enter finishes a word that's begun, and otherwise makes the speech" {
+  tab = open_tab("/")
+  tab.type(field, "o e")
+  expect draft(tab) == "O" and tab.value(field) == "e"
+  expect tab.texts(role(:option)) == ["elegant", "Empress"]
+  tab.press("enter")
+  expect draft(tab) == "O elegant" and tab.value(field) == ""
+  tab.press("enter")
+  wait(1s)
+  expect tab.texts(css(".entry .words")) == ["O elegant"]
+}
+
+test "Backspace and the arrows work on the tiles only while the field is empty" {
+  tab = open_tab("/")
+  tab.type(field, "o honey crow ")
+  expect tab.value(field) == ""
+  tab.press("left")
+  tab.press("backspace")
+  tab.type(field, "peer d")
+  tab.press("backspace")
+  expect draft(tab) == "O peerless Crow"
+}
+
+test "a word that's left in the field is part of the speech" {
+  tab = open_tab("/")
+  tab.type(field, "O Crow")
+  tab.click("Speak")
+  wait(1s)
+  expect tab.texts(css(".entry .words")) == ["O Crow"]
+}
+
+test "a word that has no tile is pointed out, and doesn't cost a speech" {
+  tab = open_tab("/")
+  tab.type(field, "O truly Crow")
+  tab.click("Speak")
+  wait(1s)
+  expect narration(tab) == "The fox has no tile for “truly”."
+  expect tab.count(css(".entry")) == 0
+  tab.click("Clear")
+  expect tab.value(field) == "" and draft(tab) == ""
+}

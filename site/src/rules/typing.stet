@@ -1,0 +1,29 @@
+// Turns typed letters into tiles.
+import ./words { Word }
+
+// The tiles that start with these letters, in either case.
+pub fn completions(letters: Str, tiles: [Word]) -> List<Word> {
+  if letters.is_empty() { return [] }
+  tiles.filter(word => word.text.lower_ascii().starts_with(letters.lower_ascii()))
+}
+
+pub data Typed { words: List<Word>, rest: Text }
+
+// A space or a comma finishes a word, which becomes the first tile that it could be. `rest` has the
+// word that's still being typed, or else everything from the first word that has no tile.
+pub fn read_typed(text: Str, tiles: [Word]) -> Typed {
+  spaced = text.replace(",", " ")
+  var words = List<Word>(), rest: Str = spaced.trim_start()
+  while rest.cut(' ') is (letters, some(after)) {
+    words.push(completions(letters, tiles).first() else break)
+    rest = after.trim_start()
+  }
+
+  Typed { words, rest }
+}
+
+// The first word of the text, if no tile starts that way.
+pub fn unknown_word(text: Str, tiles: [Word]) -> Text? {
+  (letters, _) = text.cut(' ')
+  if letters.is_empty() or not completions(letters, tiles).is_empty() { none } else { letters }
+}

@@ -1,0 +1,11 @@
+const tiles: List<Word> = [:o, :crow, :dazzling, :duchess, :darker]
+
+expect completions("DA", tiles) == [:dazzling, :darker]
+expect completions("", tiles) == []
+expect read_typed(" o,  da cr du", tiles) == Typed { words: [:o, :dazzling, :crow], rest: "du" }
+expect read_typed("o épatant crow ", tiles) == Typed { words: [:o], rest: "épatant crow " }
+expect read_typed("honey ", tiles) == Typed { words: [], rest: "honey " }
+
+test "a word that's typed in full is never taken for another" {
+  for word in Word.all { expect completions(word.text, Word.all) == [word] }
+}
