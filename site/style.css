@@ -46,6 +46,10 @@ h2, h3 {
   padding: 0.55rem 0;
 }
 
+.masthead .row {
+  --gap: 0.2rem;
+}
+
 .masthead h1 {
   font-size: 1.75rem;
   font-style: italic;

@@ -1,27 +1,39 @@
 import icons { Icon }
 import site
 import ./courtship { Courtship }
+import ./help { Help }
 import ./overlay { Overlay }
 import ./rookery { Rookery }
 import ./travel
 
 const config = site.Config { base: "./" }
 
+type Panel = closed | crows | help
+
 view Page() {
-  var is_choosing = false
+  var panel = Panel.closed
 
   <div class="page light">
     <header class="masthead">
       <h1>"How to Flatter a Crow"</h1>
       <div class="row">
-        <button on.click={@is_choosing = true}><Icon name={icons.bird}/>"Crows"</button>
+        <button class="ghost" aria-label="How to play" on.click={@panel = :help}>
+          <Icon name={icons.book_open}/>
+          <span class="wide-only">"How to play"</span>
+        </button>
+        <button aria-label="Crows" on.click={@panel = :crows}>
+          <Icon name={icons.bird}/>
+          <span class="wide-only">"Crows"</span>
+        </button>
       </div>
     </header>
     <Courtship key={travel.crow.number} crow={travel.crow}/>
-    if @is_choosing {
-      <Overlay title="The crows of the wood" on.close={@is_choosing = false}>
-        <Rookery current={travel.crow.number} on.choose={@is_choosing = false}/>
+    if @panel == :crows {
+      <Overlay title="The crows of the wood" on.close={@panel = :closed}>
+        <Rookery current={travel.crow.number} on.choose={@panel = :closed}/>
       </Overlay>
+    } else if @panel == :help {
+      <Overlay title="How to play" on.close={@panel = :closed}><Help/></Overlay>
     }
   </div>
 }

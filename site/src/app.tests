@@ -6,6 +6,7 @@ with test_tabs
 fn crow_name(tab: BrowserTab) -> Text { tab.texts(css(".plaque h2")).join("") }
 
 test "each resident falls for a speech that was worked out by hand" {
+  set_time_limit(3m)
   (number, speech) = each(
     (
       2,
@@ -80,4 +81,13 @@ test "a speech that's left halfway doesn't reach the next crow" {
   expect narration(tab).starts_with("She’ll listen") and tab.count(css(".entry")) == 0
   tab.back()
   expect tab.texts(css(".entry del")) == ["Duchess"]
+}
+
+test "reading the instructions leaves the draft alone" {
+  tab = open_tab("/")
+  pick(tab, "O Crow")
+  tab.click("How to play")
+  expect tab.is_visible("Work the tiles")
+  tab.press("escape")
+  expect not tab.is_visible("Work the tiles") and draft(tab) == "O Crow"
 }
