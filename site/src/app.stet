@@ -4,6 +4,7 @@ import ./courtship { Courtship }
 import ./help { Help }
 import ./overlay { Overlay }
 import ./rookery { Rookery }
+import ./sound
 import ./travel
 
 const config = site.Config { base: "./" }
@@ -17,6 +18,13 @@ view Page() {
     <header class="masthead">
       <h1>"How to Flatter a Crow"</h1>
       <div class="row">
+        <button
+          class="ghost"
+          aria-label={if sound.is_on { "Turn sound off" } else { "Turn sound on" }}
+          on.click={sound.toggle()}
+        >
+          <Icon name={if sound.is_on { icons.volume_2 } else { icons.volume_x }}/>
+        </button>
         <button class="ghost" aria-label="How to play" on.click={@panel = :help}>
           <Icon name={icons.book_open}/>
           <span class="wide-only">"How to play"</span>

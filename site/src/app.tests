@@ -91,3 +91,15 @@ test "reading the instructions leaves the draft alone" {
   tab.press("escape")
   expect not tab.is_visible("Work the tiles") and draft(tab) == "O Crow"
 }
+
+test "sound is off at first, stays on once it's chosen, and doesn't upset a long recital" {
+  tab = open_tab("/")
+  tab.click("Turn sound on")
+  tab.reload()
+  expect tab.is_visible("Turn sound off")
+  tab.set_frame_rate(4)
+  tab.type("Type a word", "O {"elegant ".repeat(22)}")
+  tab.click("Speak")
+  wait(11s)
+  expect narration(tab).starts_with("So far, so good.")
+}

@@ -7,6 +7,7 @@ import ./rules/notebook { Entry, Mark, Notebook, Notes, Precedent }
 import ./rules/score { Win, par_for, win_in }
 import ./rules/typing { read_typed, unknown_word }
 import ./rules/words { Word }
+import ./sound
 import ./wording
 
 // The fox hurries through words that she has heard before, and lingers where there's suspense.
@@ -109,6 +110,7 @@ pub helper visit(crow: Crow) {
     progress.record_speech(crow.number, entry.spoken())
     for said in 0..entry.spoken().size {
       @stage = :reciting(said, earlier_notes)
+      sound.play_word(said)
       await sleep(if said < familiar { familiar_word_time } else { new_word_time })
     }
 
@@ -118,5 +120,6 @@ pub helper visit(crow: Crow) {
   fn answer(entry: Entry) {
     if entry.outcome is :interrupted(at) { @draft.select(at) }
     @stage = :answered(entry)
+    sound.play_answer(mood_after(entry.outcome))
   }
 }
