@@ -61,7 +61,7 @@ h2, h3 {
   box-shadow: 0 1px 2px #5b3a1426, 0 6px 20px #5b3a141a;
 }
 
-:is(button, a.button):where(:not(.plain, .primary, .ghost, .danger)) {
+:is(button, a.button):where(:not(.plain, .primary, .ghost, .danger, [role="option"])) {
   border: 1px solid var(--rule);
   background: var(--paper-shade);
 
@@ -115,6 +115,7 @@ button.tile:active { translate: 0 2px; box-shadow: none; }
 @media (max-width: 40rem) {
   .page { padding-inline: 0.5rem; }
   .masthead h1 { font-size: 1.3rem; }
+  .tile { padding-inline: 0.4rem; font-size: 1rem; }
 }
 
 @media (prefers-reduced-motion: reduce) {

@@ -7,12 +7,25 @@ import ./progress
 import ./rules/crows { Crow }
 import ./rules/score { par_for }
 import ./rules/secrets { secrets_of }
+import ./rules/words { Word }
 import ./victory { Victory }
 import ./visit { visit }
 
 // The whole game for one crow.
 pub view Courtship(crow: Crow) {
   live game = visit(crow)
+
+  // On a phone, the notebook is far below the speech, and the picture is above it.
+  fn reuse(words: [Word]) {
+    @game.start_from(words)
+    Window.scroll_into_view("speech")
+  }
+
+  task show_the_cheese_fall {
+    run while @game.win is not none
+
+    Window.scroll_into_view("scene")
+  }
 
   <main class="courtship">
     <section class="stage leaf">
@@ -41,7 +54,7 @@ pub view Courtship(crow: Crow) {
         entries={@game.notebook.entries}
         par={par_for(crow.taste)}
         is_won={@game.win is not none}
-        on.reuse={@game.start_from(value)}
+        on.reuse={reuse(value)}
       />
       if @game.win is none {
         <Gossip

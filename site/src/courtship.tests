@@ -1,5 +1,5 @@
-import test_tabs { css, open_tab }
-import ./playing { draft, narration, pick, picture, say }
+import test_tabs { css, open_tab, wait }
+import ./playing { draft, narration, pick, picture, say, win_first_crow }
 
 with test_tabs
 
@@ -63,4 +63,17 @@ test "the required words are shown, marked in the tray, and ticked while they're
   expect tab.texts(css(".plaque .used")) == ["elegant", "midnight"]
   tab.click("Erase")
   expect tab.texts(css(".plaque .used")) == ["elegant"]
+}
+
+test "on a small phone, nothing spills sideways, and the page scrolls to what has just changed" {
+  tab = open_tab("/")
+  tab.resize(340, 560)
+  tab.click("“O Crow”")
+  wait(1s)
+  expect tab.bounding_box(css("#speech")).y >= -1.0
+  expect not tab.overflows_horizontally(css("html"))
+  win_first_crow(tab)
+  wait(1s)
+  expect tab.bounding_box(css("#scene")).y >= -1.0
+  expect not tab.overflows_horizontally(css("html"))
 }

@@ -17,6 +17,6 @@ dl {
   margin: 0 0 0.6rem;
 }
 
-dt { font-style: italic; font-weight: 700; }
+dt { font: inherit; font-style: italic; font-weight: 700; }
 dd { margin: 0; }
 .prizes { gap: 0.15rem 0.6rem; align-items: center; }

@@ -1,7 +1,12 @@
 .plaque {
+  display: flex;
+  flex-wrap: wrap;
+  gap: 0.65rem 1rem;
   padding: 0.8rem 1rem 0.9rem;
   border-bottom: 1px solid var(--rule);
 }
+
+.plaque > :first-child { flex: 1 1 16rem; }
 
 h2 {
   font-size: 1.45rem;
@@ -9,7 +14,7 @@ h2 {
 }
 
 .rumor {
-  margin: 0.15rem 0 0.65rem;
+  margin-top: 0.15rem;
   font: italic 1rem/1.3 var(--font-heading);
 }
 

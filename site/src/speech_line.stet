@@ -4,7 +4,7 @@ import ./visit { visit }
 
 // The tiles of the draft. Each can be dragged or clicked away, and the gaps take the caret.
 pub view SpeechLine(game: visit) {
-  <div class="speech-line" tabindex="-1">
+  <div id="speech" class="speech-line" tabindex="-1">
     if game.speech.is_empty() {
       <p class="placeholder">"Pick tiles below to begin a compliment…"</p>
     }

@@ -28,3 +28,11 @@
   border-radius: 50%;
   background: var(--cheese);
 }
+
+/* On a phone the groups stand side by side in columns, so that more of them fit under the speech. */
+@container (max-width: 30rem) {
+  .tray { column-gap: 0.4rem; }
+  .group { flex: auto; }
+  .eyebrow { letter-spacing: 0; }
+  .tiles { display: grid; grid: repeat(3, 1fr) / auto-flow; }
+}

@@ -12,6 +12,7 @@ pub view Scene(crow: Crow, mood: Mood, praise: Int, word: Word?) {
   live pride = F64(praise) / F64(praise + 5)
 
   <svg
+    id="scene"
     class="scene {mood.name}"
     viewBox="0 0 900 300"
     preserveAspectRatio="xMaxYMid slice"

@@ -74,7 +74,7 @@ pub const residents: List<Crow> = [
   Crow {
     number: 4,
     name: "Justice Rookwood",
-    rumor: "She hears nothing that isn't sworn, and leaves no case unclosed.",
+    rumor: "She hears nothing that isn’t sworn, and leaves no case unclosed.",
     cheese: "Stilton",
     hat: :wig,
     sky: :autumn,
@@ -94,7 +94,7 @@ pub const residents: List<Crow> = [
   Crow {
     number: 6,
     name: "Professor Quill",
-    rumor: "She can't abide a cliché, and always asks who admires her admirers.",
+    rumor: "She can’t abide a cliché, and always asks who admires her admirers.",
     cheese: "Emmental",
     hat: :mortarboard,
     sky: :autumn,
@@ -152,7 +152,7 @@ fn wild(number: CrowNumber) -> Crow {
   Crow {
     number,
     name: "{honorific} {surname}",
-    rumor: "She's a stranger here, and could have any of the residents' habits.",
+    rumor: "She’s a stranger here, and could have any of the residents’ habits.",
     cheese: pick(cheeses, edit rng),
     hat: pick(Hat.all, edit rng),
     sky: pick(Sky.all, edit rng),
