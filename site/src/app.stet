@@ -1,5 +1,6 @@
 import icons { Icon }
 import site
+import widgets/dialog
 import ./courtship { Courtship }
 import ./help { Help }
 import ./overlay { Overlay }
@@ -43,5 +44,6 @@ view Page() {
     } else if @panel == :help {
       <Overlay title="How to play" on.close={@panel = :closed}><Help/></Overlay>
     }
+    <dialog.ConfirmDialog/>
   </div>
 }

@@ -25,3 +25,5 @@ pub fn record_speech(number: CrowNumber, speech: [Word]) {
 pub fn record_hint(number: CrowNumber) {
   @saved.change(it => it.notes.get_or_insert(number, Notes {}).hints += 1)
 }
+
+pub fn forget(number: CrowNumber) { @saved.change(it => _ = it.notes.swap_remove(number)) }

@@ -31,4 +31,6 @@ h2 { font-size: 1.45rem; }
 .quirk { color: var(--ink); }
 .quirk::marker { color: var(--fox); }
 
+.start-over { justify-self: end; }
+
 @keyframes arrive { from { opacity: 0; translate: 0 0.5rem; } }

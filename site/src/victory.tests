@@ -36,3 +36,20 @@ test "a hint costs two wedges, however quick the win" {
     == ["You took 1 speech, and the wren takes two wedges for her gossip."]
   expect tab.count(css(".opener")) == 0 and tab.is_disabled(css(".entry"))
 }
+
+test "starting over asks first, and then erases only this crow's notes, in every tab" {
+  tab = open_tab("/?crow=2")
+  say(tab, "O Crow")
+  tab.visit("/?crow=1")
+  win_first_crow(tab)
+  other = open_tab("/?crow=1")
+  other.click("Start this crow over")
+  other.click("Cancel")
+  expect other.is_visible("The Cheddar is yours!")
+  other.click("Start this crow over")
+  other.click("Give it back")
+  expect other.count(css(".entry")) == 0
+  expect picture(tab) == "Miss Pinfeather holds her cheese and eyes the fox."
+  tab.visit("/?crow=2")
+  expect tab.count(css(".entry")) == 1
+}

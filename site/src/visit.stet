@@ -79,6 +79,11 @@ pub helper visit(crow: Crow) {
     revise(it => it = Draft(words))
   }
 
+  pub fn start_over() {
+    progress.forget(crow.number)
+    start_from([])
+  }
+
   pub fn pick(word: Word) {
     @typed = ""
     revise(it => it.add(word))
@@ -119,7 +124,9 @@ pub helper visit(crow: Crow) {
 
   fn answer(entry: Entry) {
     if entry.outcome is :interrupted(at) { @draft.select(at) }
-    @stage = :answered(entry)
+
+    // A win is shown from the notebook, so that it goes away if another tab starts her over.
+    @stage = if entry.outcome is :won { :composing } else { :answered(entry) }
     sound.play_answer(mood_after(entry.outcome))
   }
 }
