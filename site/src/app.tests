@@ -103,3 +103,11 @@ test "sound is off at first, stays on once it's chosen, and doesn't upset a long
   wait(11s)
   expect narration(tab).starts_with("So far, so good.")
 }
+
+test "random clicking and typing never breaks the page" {
+  set_time_limit(3m)
+  tab = open_tab("/?crow={each(1, 8, 4242)}")
+  tab.set_frame_rate(4)
+  tab.run_random_steps(60)
+  expect tab.count(css(".scene")) == 1
+}

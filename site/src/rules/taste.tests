@@ -131,3 +131,20 @@ test "oaths nest, and may not be left out" {
 test "every taste has a grammar, in which a bare greeting is a compliment" (taste: Taste) {
   expect hears(taste, "O Crow")
 }
+
+// If a taste's rules were ambiguous, her hopes would double at each level, and this would never
+// end.
+test "she keeps up with forty levels of everything" {
+  (opening, closing) = ("darker than honey yet", "darker than honey")
+  (comparisons, praise) = each(
+    (Comparisons.listed, "{"{closing} and ".repeat(40)}{closing}"),
+    (Comparisons.paired, "{"{opening} {closing} and ".repeat(40)}{opening} {closing}"),
+    (Comparisons.stacked, "{"darker and ".repeat(40)}{closing}{" and honey".repeat(40)}"),
+    (Comparisons.doubled, "{"far ".repeat(40)}{opening} {"far ".repeat(80)}{closing}"),
+  )
+
+  aside = "which {"poets whom ".repeat(40)}kings {"envy ".repeat(41)}"
+  speech = "{"truly ".repeat(40)}your voice {aside}is {praise}{" amen".repeat(40)}"
+  taste = Taste { comparisons, asides: :free, oaths: :free }
+  expect hears(taste, speech) and hears(taste, "{speech} *amen")
+}
