@@ -63,9 +63,9 @@ h2, h3 {
 
 :is(button, a.button):where(:not(.plain, .primary, .ghost, .danger, [role="option"])) {
   border: 1px solid var(--rule);
-  background: var(--paper-shade);
+  background-color: var(--paper-shade);
 
-  &:hover { background: var(--table); }
+  &:hover { background-color: var(--table); }
 }
 
 .eyebrow {

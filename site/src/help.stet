@@ -9,7 +9,9 @@ pub view Help() {
       <h3>"Find out what she likes"</h3>
       <dl>
         <dt class="danger">"Mmph!"</dt>
-        <dd>"No ending could make a compliment after that word. Everything before it was fine."</dd>
+        <dd>
+          "No ending could make a compliment after that word. Everything before it was fine. The next tile that you pick replaces it."
+        </dd>
         <dt>"Mm-hm?"</dt>
         <dd>"Nothing is wrong yet, but you still owe her something."</dd>
         <dt class="success">"Mmmm."</dt>
