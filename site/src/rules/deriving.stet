@@ -10,6 +10,7 @@ pub fn derive(grammar: Grammar, most_words: Int, edit rng: Rng) -> List<Word>? {
 
   var speech = List<Word>(), owed: List<Symbol> = [:phrase(:speech)]
   while not owed.is_empty() {
+    // This is why the speech is acceptable once nothing more is owed.
     invariant leads_to_speech(grammar, speech, owed)
 
     rest = owed[1..]

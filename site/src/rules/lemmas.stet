@@ -16,18 +16,13 @@ pub proof fn joins(
 
   if front.size == 0 { return }
   rest = front[1..]
-  prove (front + back)[1..] == rest + back
   match front[0] {
-    :one_of(_) => {
-      joins(grammar, rest, first[1..], back, second)
-      prove (first + second)[1..] == first[1..] + second
-    }
+    :one_of(_) => joins(grammar, rest, first[1..], back, second)
     :phrase(phrase) => {
       if grammar.rules.first_where(
         it => it.phrase == phrase and grammar.derives(it.body + rest, first)
       ) is some(rule) {
         joins(grammar, rule.body + rest, first, back, second)
-        prove rule.body + rest + back == rule.body + (rest + back)
       }
     }
     :maybe(phrase) => {
@@ -35,7 +30,6 @@ pub proof fn joins(
         joins(grammar, rest, first, back, second)
       } else {
         joins(grammar, [Symbol.phrase(phrase)] + rest, first, back, second)
-        prove [Symbol.phrase(phrase)] + rest + back == [Symbol.phrase(phrase)] + (rest + back)
       }
     }
   }

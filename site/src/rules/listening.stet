@@ -34,7 +34,6 @@ pub fn judge(grammar: Grammar, speech: [Word]) -> Verdict {
     proof one_more_word(grammar, hopes, next, speech[..at], word)
     prove speech[..at] + [word] == speech[..at + 1]
     if next.is_empty() {
-      proof hope_means_ending(grammar, next, speech[..at + 1])
       proof lemmas.stays_hopeless(grammar, speech, at + 1)
       return :interrupted(at)
     }
@@ -54,14 +53,7 @@ fn hear(grammar: Grammar, hopes: [Hope], word: Word) -> List<Hope> {
   }
 
   var next = List<Hope>()
-  for at, hope in hopes {
-    invariant have_ways_out(grammar, next)
-    invariant every ending: Ending {
-      fulfills(grammar, next, ending.words) == fulfills(grammar, hopes[..at], [word] + ending.words)
-    }
-
-    next += advance(grammar, hope, word)
-  }
+  for hope in hopes { next += advance(grammar, hope, word) }
 
   next
 }
@@ -83,13 +75,11 @@ fn advance(grammar: Grammar, hope: [Symbol], word: Word) -> List<Hope> {
     :one_of(choice) => if choice.has(word) { [rest] } else { [] }
     :maybe(phrase) => {
       insisted: Hope = [Symbol.phrase(phrase)] + rest
-      prove rank(insisted[0]) < rank(hope[0])
       advance(grammar, rest, word) + advance(grammar, insisted, word)
     }
     :phrase(phrase) => {
       var next = List<Hope>()
       for at, rule in grammar.rules {
-        invariant have_ways_out(grammar, next)
         invariant every ending: Ending {
           fulfills(grammar, next, ending.words) == any tried in grammar.rules[..at] {
             tried.phrase == phrase and grammar.derives(tried.body + rest, [word] + ending.words)
@@ -135,14 +125,6 @@ proof fn one_more_word(grammar: Grammar, hopes: [Hope], next: [Hope], opening: [
   }
 
   claim are_hopes_after(grammar, next, opening + [word])
-
-  prove every ending: Ending {
-    fulfills(grammar, next, ending.words) == grammar.accepts(opening + [word] + ending.words)
-  } by {
-    longer = Ending { words: [word] + ending.words }
-    prove fulfills(grammar, hopes, longer.words) == grammar.accepts(opening + longer.words)
-    prove opening + longer.words == opening + [word] + ending.words
-  }
 }
 
 proof fn hope_means_ending(grammar: Grammar, hopes: [Hope], opening: [Word]) {

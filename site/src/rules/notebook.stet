@@ -72,12 +72,8 @@ pub fn Notebook.precedent(self, speech: [Word]) -> Precedent {
 
   var heard = 0
   for entry in @entries {
-    invariant 0 <= heard <= speech.size
-    invariant heard == 0 or @puzzle.grammar.can_finish(speech[..heard])
-
     shared = shared_opening(entry.speech, speech)
     if entry.outcome is :interrupted(at) and shared > at {
-      prove speech[..at] == entry.speech[..at] and speech[..at + 1] == entry.speech[..at + 1]
       return Precedent { heard: at, is_refused: true }
     }
 

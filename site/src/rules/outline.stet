@@ -44,9 +44,12 @@ fn read_on(grammar: Grammar, symbol: Symbol, speech: [Word], so_far: Reading) ->
   match symbol {
     :one_of(choice) => {
       if at == speech.size or not choice.has(speech[at]) { return [] }
-      [Reading { ..so_far, end: at + 1, own_words: so_far.own_words + [at] }]
+      var next = copy so_far
+      next.end += 1
+      next.own_words.push(at)
+      [next]
     }
-    :maybe(phrase) => [so_far] + read_on(grammar, :phrase(phrase), speech, so_far)
+    :maybe(phrase) => [copy so_far] + read_on(grammar, :phrase(phrase), speech, so_far)
     :phrase(phrase) => read_phrase(grammar, phrase, speech, at).map(inner => so_far.then(inner))
   }
 }
