@@ -1,6 +1,7 @@
 import icons { Icon }
 import site
 import widgets/dialog
+import widgets/tooltips
 import ./courtship { Courtship }
 import ./help { Help }
 import ./overlay { Overlay }
@@ -45,5 +46,6 @@ view Page() {
       <Overlay title="How to play" on.close={@panel = :closed}><Help/></Overlay>
     }
     <dialog.ConfirmDialog/>
+    <tooltips.Tooltips/>
   </div>
 }

@@ -53,7 +53,7 @@ view Line(entry: Entry, can_reuse: Bool, on.reuse) {
   <button
     class="plain entry"
     disabled={not can_reuse}
-    title={if can_reuse { "Start a new speech from the words that she liked" }}
+    data-tip={if can_reuse { "Start a new speech from the words that she liked" }}
     on.click={on.reuse()}
   >
     match entry.outcome {

@@ -1,4 +1,4 @@
-import test_tabs { css, open_tab }
+import test_tabs { css, open_tab, wait }
 import ./playing { draft, narration, pick, say }
 
 with test_tabs
@@ -70,4 +70,12 @@ test "the game goes on when storage is full" {
   say(tab, "O")
   say(tab, "O Crow")
   expect tab.texts(css(".entry .words")) == ["O Crow", "O"]
+}
+
+test "a struck-out tile says why" {
+  tab = open_tab("/")
+  say(tab, "honey")
+  tab.hover(css(".tray .refused"))
+  wait(1s)
+  expect tab.is_visible("She has already refused this word here")
 }

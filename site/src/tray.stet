@@ -14,7 +14,7 @@ pub view Tray(tiles: [Word], required: [Word], refused: [Word], on.pick: Word) {
               class="plain tile kind-{kind.name}"
               class.required={required.has(word)}
               class.refused={refused.has(word)}
-              title={if refused.has(word) { "She has already refused this word here" }}
+              data-tip={if refused.has(word) { "She has already refused this word here" }}
               on.click={on.pick(word)}
             >
               {word.text}
