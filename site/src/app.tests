@@ -32,6 +32,7 @@ test "each resident falls for a speech that was worked out by hand" {
   tab = open_tab("/?crow={number}")
   say(tab, speech)
   expect tab.name_of(css(".victory .wedges")) == "3 of 3 wedges"
+  expect tab.attribute("Next crow", "href") == "?crow={number % 8 + 1}"
 }
 
 test "a win leads on to the next crow, who has a notebook of her own" {

@@ -8,6 +8,18 @@ fn has_arch(tab: BrowserTab, opener: Str, closer: Str) -> Bool {
   tab.count(css(".arch[d^='M {from} '][d$=' {to} 0']")) == 1
 }
 
+// The words that a bracket lies under.
+fn words_over(tab: BrowserTab, label: Str) -> Text {
+  bracket = tab.bounding_box(css(".bracket", text: label))
+  words = tab.texts(css(".diagram .word"))
+  var over = List<Text>()
+  for at, box in tab.bounding_boxes(css(".diagram .word")) {
+    if bracket.x < box.x + box.width / 2.0 < bracket.x + bracket.width { over.push(words[at]) }
+  }
+
+  over.join(" ")
+}
+
 test "the winning speech is drawn with each boast arching to its title" with test_tabs {
   tab = open_tab("/")
   win_first_crow(tab)
@@ -17,6 +29,8 @@ test "the winning speech is drawn with each boast arching to its title" with tes
   expect has_arch(tab, "elegant", "Empress") and has_arch(tab, "peerless", "Duchess")
   expect has_arch(tab, "darker", "midnight")
   expect tab.texts(css(".bracket")) == ["greeting", "remark"]
+  expect words_over(tab, "greeting") == "O elegant peerless Crow Duchess Empress"
+  expect words_over(tab, "remark") == "your gaze is darker than midnight"
 }
 
 test "a bracket is lowered only by those inside it" {

@@ -22,3 +22,18 @@ test "no difference in taste goes unmentioned" (taste: Taste, other: Taste) {
     expect (secrets_of(neighbor) == secrets_of(taste)) == (neighbor == taste)
   }
 }
+
+test "each habit is described as taste.tests finds it to be" {
+  (taste, gist) = each(
+    (Taste { greeting: :last }, "with the greeting last"),
+    (Taste { titles: :two_each }, "two titles for every boast"),
+    (Taste { titles: :one_for_two }, "one title for every two boasts"),
+    (Taste { titles: :one_each(:natural) }, "in mirror order (dazzling → Duchess"),
+    (Taste { comparisons: :paired }, "come in pairs"),
+    (Taste { comparisons: :stacked }, "share one “than”"),
+    (Taste { comparisons: :doubled }, "calls for two before the second"),
+    (Taste { asides: :natural }, "in mirror order (poets → praise"),
+  )
+
+  expect secrets_of(taste)[0].text.contains(gist)
+}
