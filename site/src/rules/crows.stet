@@ -39,7 +39,7 @@ pub fn number_of_the_day(day: time.Date) -> CrowNumber? {
   CrowNumber.of(Int(day.year) * 10_000 + Int(day.month) * 100 + Int(day.day))
 }
 
-// Each resident brings in one new idea.
+// The residents bring in the habits a few at a time, from the easiest to the hardest.
 pub const residents: List<Crow> = [
   Crow {
     number: 1,
