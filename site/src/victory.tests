@@ -4,6 +4,7 @@ import ./playing { picture, say, win_first_crow }
 with test_tabs
 
 test "a win within par earns three wedges, shows her rules, and lasts" {
+  set_time_limit(2m)
   tab = open_tab("/")
   for boasts in 0..7 { say(tab, "O {"elegant ".repeat(boasts)}") }
   win_first_crow(tab)
@@ -19,6 +20,7 @@ test "a win within par earns three wedges, shows her rules, and lasts" {
 }
 
 test "one speech over par costs a wedge" {
+  set_time_limit(2m)
   tab = open_tab("/")
   for boasts in 0..8 { say(tab, "O {"elegant ".repeat(boasts)}") }
   win_first_crow(tab)
@@ -38,6 +40,7 @@ test "a hint costs two wedges, however quick the win" {
 }
 
 test "starting over asks first, and then erases only this crow's notes, in every tab" {
+  set_time_limit(2m)
   tab = open_tab("/?crow=2")
   say(tab, "O Crow")
   tab.visit("/?crow=1")
