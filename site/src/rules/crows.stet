@@ -26,10 +26,16 @@ pub data Crow {
 }
 
 pub fn Crow.numbered(number: CrowNumber) -> Crow {
+  // Her notebook is saved under this number, so no two crows share one.
+  claim result.number == number
+
   residents.first_where(crow => crow.number == number) else wild(number)
 }
 
 pub fn Crow.puzzle(self) -> Puzzle {
+  claim identical(result.grammar, @taste.grammar())
+  claim result.required.map(word => word.kind) == @demands
+
   var rng = random.stream(@number, 0)
   Puzzle.draw(@taste.grammar(), @demands, edit rng)
     else panic("a crow demands words that she won't hear")

@@ -40,6 +40,10 @@ pub fn Rule.is_plain(self) -> Bool {
   @body.all(symbol => symbol is :maybe(_) or rank(symbol) <= Int(@phrase))
 }
 
+pub fn Rule.mentions(self, word: Word) -> Bool {
+  @body.any(symbol => symbol is :one_of(choice) and choice.has(word))
+}
+
 pub fn has_way_out(rules: [Rule], symbol: Symbol) -> Bool {
   match symbol {
     :one_of(_) => true
@@ -56,9 +60,16 @@ pub type Grammar { pub readonly rules: List<Rule> }
 
 // Returns none if some phrase has no plain rule.
 pub fn Grammar.of(take rules: List<Rule>) -> Grammar? {
+  claim if result is some(grammar) { identical(grammar.rules, rules) }
+
   if not has_way_out(rules, :phrase(:speech)) { return none }
   if not rules.all(rule => rule.body.all(symbol => has_way_out(rules, symbol))) { return none }
   Grammar { rules }
+}
+
+// Whether one of these symbols names the word itself, and not through a phrase.
+pub spec fn names(symbols: [Symbol], word: Word) -> Bool {
+  any symbol in symbols { symbol is :one_of(choice) and choice.has(word) }
 }
 
 // Whether the rules can rewrite these symbols into exactly these words.

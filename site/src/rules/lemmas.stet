@@ -1,5 +1,5 @@
 // Facts about grammars, for the proofs in the other files. None of this is built into the page.
-import ./grammar { Ending, Grammar, Phrase, Symbol, has_way_out, rank }
+import ./grammar { Ending, Grammar, Phrase, Symbol, has_way_out, names, rank }
 import ./words { Word }
 
 // Two derivations can be laid end to end.
@@ -77,4 +77,30 @@ pub proof fn stays_hopeless(grammar: Grammar, speech: [Word], heard: Int) {
 
   silence = Ending { words: [] }
   prove not grammar.accepts(speech + silence.words)
+}
+
+// A derivation has no word that isn't named by its symbols or by a rule.
+pub proof fn says_named_words(grammar: Grammar, symbols: [Symbol], speech: [Word], word: Word) {
+  require grammar.derives(symbols, speech) and speech.has(word)
+  claim names(symbols, word) or any rule in grammar.rules { names(rule.body, word) }
+  decreases (speech.size, if symbols.size > 0 { rank(symbols[0]) } else { 0 }, symbols.size)
+
+  rest = symbols[1..]
+  match symbols[0] {
+    :one_of(_) => if speech[0] != word { says_named_words(grammar, rest, speech[1..], word) }
+    :phrase(phrase) => {
+      if grammar.rules.first_where(
+        it => it.phrase == phrase and grammar.derives(it.body + rest, speech)
+      ) is some(rule) {
+        says_named_words(grammar, rule.body + rest, speech, word)
+      }
+    }
+    :maybe(phrase) => {
+      if grammar.derives(rest, speech) {
+        says_named_words(grammar, rest, speech, word)
+      } else {
+        says_named_words(grammar, [Symbol.phrase(phrase)] + rest, speech, word)
+      }
+    }
+  }
 }

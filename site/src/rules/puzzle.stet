@@ -1,7 +1,8 @@
 // A grammar and three required words, and what becomes of a speech that's tried on them.
 import random { Rng }
 import ./deriving { derive }
-import ./grammar { Grammar }
+import ./grammar { Grammar, Symbol, names }
+import ./lemmas
 import ./listening { judge }
 import ./words { Kind, Word }
 
@@ -26,6 +27,9 @@ pub type Outcome = interrupted(at: Size) | unfinished | lacking | won
 // Derives speeches until one has a different word of each of these kinds, and requires those words.
 // Asking twice for a kind that nests makes the fox nest it too. Returns none if no speech will do.
 pub fn Puzzle.draw(take grammar: Grammar, kinds: [Kind; required_count], edit rng: Rng) -> Puzzle? {
+  claim if result is some(puzzle) { identical(puzzle.grammar, grammar) }
+  claim if result is some(puzzle) { puzzle.required.map(word => word.kind) == kinds }
+
   for _ in 0..most_derivations {
     solution = derive(grammar, longest_solution, edit rng) else continue
     required = draw_words(solution, kinds, edit rng) else continue
@@ -37,6 +41,7 @@ pub fn Puzzle.draw(take grammar: Grammar, kinds: [Kind; required_count], edit rn
 
 fn draw_words(speech: [Word], kinds: [Kind], edit rng: Rng) -> List<Word>? {
   claim if result is some(found) { found.size == kinds.size and are_drawn_from(found, speech) }
+  claim if result is some(found) { found.map(word => word.kind) == kinds }
 
   var drawn = List<Word>()
   for kind in kinds {
@@ -81,9 +86,22 @@ pub fn Puzzle.missing_from(self, speech: [Word]) -> List<Word> {
 
 // The words that her rules mention, which are the ones that the fox gets tiles for.
 pub fn Puzzle.tiles(self) -> List<Word> {
-  symbols = @grammar.rules.flat_map(rule => rule.body)
-  Word.all.filter(word => symbols.any(symbol => symbol is :one_of(choice) and choice.has(word)))
+  claim every word: Word {
+    result.has(word) == any rule in @grammar.rules { names(rule.body, word) }
+  }
+
+  Word.all.filter(word => @grammar.rules.any(rule => rule.mentions(word)))
 }
 
 // Nobody is ever given a puzzle that can't be won.
 pub proof fn can_be_won(puzzle: Puzzle) { claim puzzle.hear(puzzle.solution) is :won }
+
+// The tiles can spell every speech that she accepts, and so every speech that wins.
+pub proof fn can_be_spelled(puzzle: Puzzle, speech: [Word]) {
+  require puzzle.grammar.accepts(speech)
+  claim every word in speech { puzzle.tiles().has(word) }
+
+  prove every word in speech { puzzle.tiles().has(word) } by {
+    lemmas.says_named_words(puzzle.grammar, [Symbol.phrase(:speech)], speech, word)
+  }
+}
