@@ -1,6 +1,5 @@
 // What the fox has tried on one crow, and what he can tell from that.
 import json { Json }
-import ./grammar { Grammar }
 import ./lemmas
 import ./puzzle { Outcome, Puzzle }
 import ./words { Word }
@@ -11,13 +10,17 @@ Notes is Json
 
 // A speech that's repeated teaches nothing, so it isn't counted again.
 pub fn Notes.record(edit self, speech: [Word]) {
+  spec is_repeated = any earlier in old @speeches { earlier == speech }
+  claim @speeches == if is_repeated { old @speeches } else { old @speeches + [speech] }
+  claim @hints == old @hints
+
   if not @speeches.any(earlier => earlier == speech) { @speeches.push(speech) }
 }
 
 pub data Entry { speech: List<Word>, outcome: Outcome }
 
 pub fn Entry.new(puzzle: Puzzle, speech: [Word]) -> Entry {
-  claim is_true_to(puzzle.grammar, result)
+  claim result.speech == speech and is_true_to(puzzle, result)
 
   outcome = puzzle.hear(speech)
   prove every heard in 0..=speech.size {
@@ -29,13 +32,19 @@ pub fn Entry.new(puzzle: Puzzle, speech: [Word]) -> Entry {
   Entry { speech, outcome }
 }
 
-pub spec fn is_true_to(grammar: Grammar, entry: Entry) -> Bool {
-  if entry.outcome is :interrupted(at) {
-    at < entry.speech.size
-      and (every heard in 0..=at { grammar.can_finish(entry.speech[..heard]) })
-      and not grammar.can_finish(entry.speech[..at + 1])
-  } else {
-    every heard in 0..=entry.speech.size { grammar.can_finish(entry.speech[..heard]) }
+// Whether the entry has the answer that the rules of the game give to its speech.
+pub spec fn is_true_to(puzzle: Puzzle, entry: Entry) -> Bool {
+  grammar = puzzle.grammar
+  speech = entry.speech
+  is_heard_out = every heard in 0..=speech.size { grammar.can_finish(speech[..heard]) }
+  match entry.outcome {
+    :interrupted(at) => at < speech.size
+      and (every heard in 0..=at { grammar.can_finish(speech[..heard]) })
+      and not grammar.can_finish(speech[..at + 1])
+      and not grammar.accepts(speech)
+    :unfinished => is_heard_out and not grammar.accepts(speech)
+    :lacking => is_heard_out and grammar.accepts(speech) and not puzzle.is_won_by(speech)
+    :won => is_heard_out and puzzle.is_won_by(speech)
   }
 }
 
@@ -50,9 +59,12 @@ pub fn Entry.spoken(self) -> [Word] {
 }
 
 pub type Notebook { pub readonly puzzle: Puzzle, pub readonly entries: List<Entry> }
-  claim every entry in @entries { is_true_to(@puzzle.grammar, entry) }
+  claim every entry in @entries { is_true_to(@puzzle, entry) }
 
 pub fn Notebook.new(take puzzle: Puzzle, notes: Notes) -> Notebook {
+  claim identical(result.puzzle, puzzle)
+  claim result.entries.map(entry => entry.speech) == notes.speeches
+
   var entries = List<Entry>()
   for speech in notes.speeches { entries.push(Entry(puzzle, speech)) }
   Notebook { puzzle, entries }

@@ -59,10 +59,13 @@ spec fn are_drawn_from(drawn: [Word], speech: [Word]) -> Bool {
   }
 }
 
+// Any speech that fits her grammar and has the required words wins, and no other does.
+pub spec fn Puzzle.is_won_by(self, speech: [Word]) -> Bool {
+  @grammar.accepts(speech) and every word in @required { speech.has(word) }
+}
+
 pub fn Puzzle.hear(self, speech: [Word]) -> Outcome {
-  // Any speech that fits her grammar and has the required words wins, and no other does.
-  claim (result is :won)
-    == (@grammar.accepts(speech) and every word in @required { speech.has(word) })
+  claim (result is :won) == @is_won_by(speech)
   claim (result is :won or result is :lacking) == @grammar.accepts(speech)
 
   // She interrupts at exactly the first word after which no acceptable ending exists.
@@ -81,6 +84,10 @@ pub fn Puzzle.hear(self, speech: [Word]) -> Outcome {
 }
 
 pub fn Puzzle.missing_from(self, speech: [Word]) -> List<Word> {
+  claim every word: Word {
+    result.has(word) == (@required.has(word) and not speech.has(word))
+  }
+
   @required.filter(word => not speech.has(word))
 }
 
