@@ -79,3 +79,14 @@ test "a struck-out tile says why" {
   wait(1s)
   expect tab.is_visible("She has already refused this word here")
 }
+
+test "a winning speech with one word too many is saved as cut off, and not as a win" {
+  tab = open_tab("/")
+  winning = "O elegant peerless Crow Duchess Empress your gaze is darker than midnight"
+  say(tab, "{winning} honey and")
+  tab.reload()
+  expect tab.texts(css(".entry .words")) == ["{winning} honey"]
+  expect tab.texts(css(".entry small")) == ["Cut off"] and tab.count(css(".victory")) == 0
+  say(tab, winning)
+  expect tab.count(css(".victory")) == 1
+}

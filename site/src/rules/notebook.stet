@@ -55,7 +55,20 @@ pub fn Entry.heard(self) -> Int {
 
 // The words that the fox got to say, which include the one that she interrupted.
 pub fn Entry.spoken(self) -> [Word] {
+  claim result == @speech[..min(@heard() + 1, @speech.size)]
+
   if @outcome is :interrupted(at) { @speech[..at + 1] } else { @speech }
+}
+
+// Only the spoken words are saved. Judged afresh, they get the answer that the whole speech got.
+pub proof fn spoken_gets_same_answer(puzzle: Puzzle, whole: Entry, saved: Entry) {
+  require is_true_to(puzzle, whole) and is_true_to(puzzle, saved)
+  require saved.speech == whole.spoken()
+  claim saved.outcome == whole.outcome
+
+  if whole.outcome is :interrupted(at) {
+    prove every heard in 0..=at + 1 { saved.speech[..heard] == whole.speech[..heard] }
+  }
 }
 
 pub type Notebook { pub readonly puzzle: Puzzle, pub readonly entries: List<Entry> }
