@@ -40,6 +40,19 @@ test "the draft and the tray are marked with what the notebook knows" {
   expect narration(tab) == "You’ve begun this way before, and she stopped you at “Duchess”."
 }
 
+test "the tray strikes out the words that were refused at the caret, wherever that is" {
+  tab = open_tab("/")
+  for text in ["honey", "O your", "O gaze", "O Crow Duchess"] { say(tab, text) }
+  tab.click("Insert at the start")
+  expect tab.texts(css(".tray .refused")) == ["honey"]
+  tab.click("Insert after word 1")
+  expect tab.texts(css(".tray .refused")) == ["gaze", "your"]
+  tab.click("Insert after word 2")
+  expect tab.texts(css(".tray .refused")) == ["Duchess"]
+  tab.click("Insert after word 3")
+  expect tab.texts(css(".tray .refused")) == []
+}
+
 test "a mistake that hasn't been tried isn't given away" {
   tab = open_tab("/")
   say(tab, "O Crow Duchess")

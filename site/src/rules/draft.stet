@@ -29,6 +29,9 @@ pub fn Draft.opening(self) -> List<Word> {
 }
 
 pub fn Draft.add(edit self, word: Word) {
+  // The word lands just after `opening`, which is the place that the tray strikes out tiles for.
+  claim @words() == (old @opening()) + [word] + (old @words()[@caret..])
+
   if @is_replacing { @erase() }
   @tiles.insert(@caret, Tile { id: @next_id, word })
   @caret += 1

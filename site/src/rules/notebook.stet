@@ -83,11 +83,32 @@ pub fn Notebook.new(take puzzle: Puzzle, notes: Notes) -> Notebook {
   Notebook { puzzle, entries }
 }
 
+// Whether she has preened for all of this opening, in some speech that began with it.
+pub spec fn Notebook.has_heard(self, opening: [Word]) -> Bool {
+  any entry in @entries {
+    opening.size <= entry.speech.size
+      and entry.speech[..opening.size] == opening
+      and if entry.outcome is :interrupted(at) { opening.size <= at }
+  }
+}
+
+// Whether she has interrupted this word, just after this opening.
+pub spec fn Notebook.has_refused(self, opening: [Word], word: Word) -> Bool {
+  any entry in @entries {
+    entry.outcome is :interrupted(at) and entry.speech[..at] == opening and entry.speech[at] == word
+  }
+}
+
 // She has preened for the first `heard` words of a speech before, and may have refused the next.
 pub data Precedent { heard: Int = 0, is_refused: Bool = false }
 
-// Goes only by the entries, so it never tells the fox anything that he hasn't found out.
 pub fn Notebook.precedent(self, speech: [Word]) -> Precedent {
+  // The marks tell the fox all that he has found out, and nothing that he hasn't.
+  claim every at in 0..speech.size { (result.mark(at) is :heard) == @has_heard(speech[..at + 1]) }
+  claim every at in 0..speech.size {
+    (result.mark(at) is :refused) == @has_refused(speech[..at], speech[at])
+  }
+
   // It never misleads him either.
   claim 0 <= result.heard <= speech.size
   claim result.heard == 0 or @puzzle.grammar.can_finish(speech[..result.heard])
@@ -111,6 +132,7 @@ pub fn Notebook.precedent(self, speech: [Word]) -> Precedent {
 // How many words two speeches have in common before they part.
 fn shared_opening(one: [Word], other: [Word]) -> Int {
   claim 0 <= result <= min(one.size, other.size) and one[..result] == other[..result]
+  claim result == min(one.size, other.size) or one[result] != other[result]
 
   var count = 0
   while count < min(one.size, other.size) and one[count] == other[count] { count += 1 }
@@ -121,6 +143,10 @@ fn shared_opening(one: [Word], other: [Word]) -> Int {
 pub type Mark = untried | heard | refused | wasted
 
 pub fn Precedent.mark(self, at: Int) -> Mark {
+  claim (result is :heard) == (at < @heard)
+  claim (result is :refused) == (@is_refused and at == @heard)
+  claim (result is :wasted) == (@is_refused and at > @heard)
+
   if at < @heard { return :heard }
   if not @is_refused { return :untried }
   if at == @heard { :refused } else { :wasted }
@@ -128,6 +154,11 @@ pub fn Precedent.mark(self, at: Int) -> Mark {
 
 // The words that she has already interrupted just after this opening.
 pub fn Notebook.refused_after(self, opening: [Word]) -> List<Word> {
+  claim every word: Word { result.has(word) == @has_refused(opening, word) }
+
+  // A tile is never struck out where it could lead to a compliment.
+  claim every word in result { not @puzzle.grammar.can_finish(opening + [word]) }
+
   @entries
     .filter(
       entry => entry.outcome == :interrupted(opening.size)
