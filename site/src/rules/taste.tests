@@ -1,11 +1,16 @@
+import random { Rng }
+import ./deriving { derive }
 import ./listening { judge }
+import ./plain_crow { plain_verdict }
 import ./words
 
 // Checks a speech that's marked with how she takes it. It has a "*" before the word that she
-// interrupts, or ends in "…" if she waits for more, and is otherwise complete.
+// interrupts, or ends in "…" if she waits for more, and is otherwise complete. The plain crow has
+// to take it the same way.
 fn hears(taste: Taste, marked: Str) -> Bool {
   speech = words.parse(marked.replace("*", "").replace("…", "")) else panic("a typo")
   verdict = judge(taste.grammar(), speech)
+  if verdict != plain_verdict(taste, speech) { return false }
   if marked.words().list().find_where(word => word.starts_with("*")) is some(at) {
     return verdict == :interrupted(at)
   }
@@ -147,4 +152,68 @@ test "she keeps up with forty levels of everything" {
   speech = "{"truly ".repeat(40)}your voice {aside}is {praise}{" amen".repeat(40)}"
   taste = Taste { comparisons, asides: :free, oaths: :free }
   expect hears(taste, speech) and hears(taste, "{speech} *amen")
+}
+
+// The speeches that her grammar and the plain crow take differently, for a failure to print.
+fn disagreements(taste: Taste, speeches: [List<Word>]) -> List<(Taste, Text)> {
+  grammar = taste.grammar()
+  speeches
+    .filter(speech => judge(grammar, speech) != plain_verdict(taste, speech))
+    .map(speech => (taste, words.write(speech)))
+}
+
+// The plain crow leads the way here, so this also reaches speeches that a grammar has left out.
+test "she agrees with the plain crow on every word that could come next" (taste: Taste, seed: u32) {
+  set_time_limit(2m)
+  var rng = random.new(seed), speech = List<Word>()
+  while speech.size < 50 {
+    longer = Word.all.map(word => speech + [word])
+    expect disagreements(taste, longer) == []
+    allowed = longer.filter(it => plain_verdict(taste, it) is not :interrupted(_))
+    speech = rng.choice(allowed) else break
+  }
+}
+
+fn tastes_with(greeting: Greeting, comparisons: Comparisons) -> List<Taste> {
+  ways_with_titles = [Titles.unlimited, :two_each, :one_for_two]
+    + Pairing.all.map(pairing => Titles.one_each(pairing))
+  var optional_pairings: List<Pairing?> = [none]
+  for pairing in Pairing.all { optional_pairings.push(pairing) }
+
+  var tastes = List<Taste>()
+  for titles in ways_with_titles {
+    for treasures in Pairing.all {
+      for asides in optional_pairings {
+        tastes += optional_pairings.map(oaths => Taste {
+          greeting,
+          titles,
+          comparisons,
+          treasures,
+          asides,
+          oaths,
+        })
+      }
+    }
+  }
+
+  tastes
+}
+
+// The speech as it is, and with one word dropped, doubled, or changed for one of its kind.
+fn with_slips(speech: [Word], edit rng: Rng) -> List<List<Word>> {
+  at = rng.below(speech.size)
+  (before, word, after) = (speech[..at], speech[at], speech[at + 1..])
+  other = rng.choice(word.kind.words()) else panic("a word is of its own kind")
+  [speech, before + after, before + [word, word] + after, before + [other] + after]
+}
+
+test "every mixture of habits agrees with the plain crow on a speech and on slips in it" {
+  set_time_limit(3m)
+  tastes = tastes_with(each(:first, :last), each(:listed, :paired, :stacked, :doubled))
+  expect tastes.size == 8 * 5 * 6 * 6
+  var rng = random.new(1)
+  for taste in tastes {
+    derived = derive(taste.grammar(), 1000, edit rng) else panic("too long a speech")
+    expect disagreements(taste, with_slips(derived, edit rng)) == []
+  }
 }
