@@ -5,15 +5,15 @@ import ./listening { Verdict }
 import ./taste { Pairing, Taste }
 import ./words { Word }
 
-const boasts: List<Word> = [:dazzling, :elegant, :peerless]
-const titles: List<Word> = [:duchess, :empress, :princess]
+pub const boasts: List<Word> = [:dazzling, :elegant, :peerless]
+pub const titles: List<Word> = [:duchess, :empress, :princess]
 const charms: List<Word> = [:voice, :plumage, :gaze]
-const comparisons: List<Word> = [:sweeter, :darker, :brighter]
-const treasures: List<Word> = [:honey, :midnight, :starlight]
-const admirers: List<Word> = [:poets, :kings, :larks]
-const passions: List<Word> = [:praise, :covet, :envy]
-const oaths: List<Word> = [:truly, :surely, :verily]
-const seals: List<Word> = [:indeed, :forever, :amen]
+pub const comparisons: List<Word> = [:sweeter, :darker, :brighter]
+pub const treasures: List<Word> = [:honey, :midnight, :starlight]
+pub const admirers: List<Word> = [:poets, :kings, :larks]
+pub const passions: List<Word> = [:praise, :covet, :envy]
+pub const oaths: List<Word> = [:truly, :surely, :verily]
+pub const seals: List<Word> = [:indeed, :forever, :amen]
 
 // Whether a closer answers an opener, going by their places in those lists.
 pub fn suits(pairing: Pairing, opener: Int, closer: Int) -> Bool {

@@ -1,3 +1,6 @@
+import ./plain_crow
+import ./words { Word }
+
 expect not secrets_of(Taste {}).any(secret => secret.is_quirk)
 
 test "quirks come first, and name the words that go together" {
@@ -36,4 +39,31 @@ test "each habit is described as taste.tests finds it to be" {
   )
 
   expect secrets_of(taste)[0].text.contains(gist)
+}
+
+// The partners that the wren gives for an opener, as in "sweeter → midnight or starlight".
+fn partners_told(taste: Taste, opener: Word) -> Text? {
+  told = secrets_of(taste).map(secret => secret.text).join(" ")
+  (_, after) = told.cut_text("{opener.text} → ")
+  (try after).cut(')').0.cut(',').0
+}
+
+test "the hints pair words as the plain crow does, unless any pair will do" (taste: Taste) {
+  titles = if taste.titles is :one_each(pairing) { pairing } else { Pairing.free }
+  habits = [
+    (titles, plain_crow.boasts, plain_crow.titles),
+    (taste.treasures, plain_crow.comparisons, plain_crow.treasures),
+    (taste.asides else :free, plain_crow.admirers, plain_crow.passions),
+    (taste.oaths else :free, plain_crow.oaths, plain_crow.seals),
+  ]
+
+  for (pairing, openers, closers) in habits {
+    for opener_place, opener in openers {
+      partners = partners_told(taste, opener)
+      for closer_place, closer in closers {
+        is_allowed = partners?.contains(closer.text) else true
+        expect is_allowed == plain_crow.suits(pairing, opener_place, closer_place)
+      }
+    }
+  }
 }
