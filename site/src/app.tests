@@ -1,4 +1,4 @@
-import test_tabs { BrowserTab, css, open_tab, wait }
+import test_tabs { BrowserTab, css, open_blank_tab, open_tab, wait }
 import ./playing { draft, narration, pick, say, win_first_crow }
 
 with test_tabs
@@ -65,6 +65,36 @@ test "a wild crow's address gives a friend the same crow" {
   expect tab.has_text(css(".rumor"), "stranger")
   friend = open_tab(tab.address(), browser: "friend")
   expect friend.texts(css(".plaque")) == tab.texts(css(".plaque"))
+}
+
+test "today’s crow is the one for the player’s own date" {
+  // The tests' clock starts at 09:00 UTC on March 1, when it's still February in Honolulu.
+  (zone, number) = each(("Europe/London", 20270301), ("Pacific/Honolulu", 20270228))
+  tab = open_blank_tab()
+  tab.set_time_zone(zone)
+  tab.visit("/")
+  tab.click("Crows")
+  expect tab.attribute("Today’s crow", "href") == "?crow={number}"
+}
+
+// The other pins run as native code, so this one holds the page's JavaScript to the same crow.
+test "a wild crow's game that the first version saved gets the same answers" {
+  winning = `"o","dazzling","crow","empress","truly","your","gaze","which","larks","whom","kings",`
+    + `"praise","covet","be","sweeter","than","midnight","yet","darker","than","starlight","forever"`
+  speeches = `["o","dazzling","crow","duchess"],["o","crow"],["truly"],[` + winning + "]"
+  tab = open_tab("/")
+  tab.store(
+    :local,
+    "flatter-a-crow",
+    `{"notes":[[4242,{"speeches":[` + speeches + `],"hints":1}]]}`,
+  )
+  tab.visit("/?crow=4242")
+  expect crow_name(tab) == "Baroness Sootbeak"
+  expect tab.texts(css(".plaque .tile")) == ["dazzling", "larks", "kings"]
+  expect tab.texts(css(".entry small"))
+    == ["She dropped the cheese", "She waited for more", "A whole compliment", "Cut off"]
+  expect tab.texts(css(".reward"))
+    == ["You took 4 speeches, and the wren takes two wedges for her gossip."]
 }
 
 test "an address with no such crow opens the first" {

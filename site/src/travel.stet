@@ -8,6 +8,9 @@ import ./rules/crows { Crow, CrowNumber, number_of_the_day, residents }
 const first_wild_number = 100
 const wild_numbers = 99_900
 
+// None of them is a resident, and crows.tests pins them all.
+expect first_wild_number > residents.size and first_wild_number + wild_numbers <= 100_000
+
 live number_in_address: CrowNumber? = parse_number(router.query("crow") else "")
 pub live crow: Crow = Crow.numbered(@number_in_address else resident_after(0)?.number else 1)
 
