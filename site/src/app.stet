@@ -5,11 +5,16 @@ import widgets/tooltips
 import ./courtship { Courtship }
 import ./help { Help }
 import ./overlay { Overlay }
+import ./progress
 import ./rookery { Rookery }
+import ./rules/notebook { Entry }
 import ./sound
 import ./travel
 
 const config = site.Config { base: "./" }
+
+// Whichever handler saves a speech, it saves the spoken words, which get the same answer afresh.
+claim before progress.record_speech(_, speech) { Entry.spoken returned speech }
 
 type Panel = closed | crows | help
 

@@ -68,6 +68,23 @@ test "two tabs write in the same notebook" {
   expect other.texts(css(".entry .words")) == ["O Crow", "your", "O"]
 }
 
+test "speeches that overlap in two tabs are both kept, and a win in one reaches the other" {
+  (one, other) = (open_tab("/"), open_tab("/"))
+  opening = "O elegant peerless Crow Duchess Empress your"
+  one.type("Type a word", "{opening} gaze is darker than midnight ")
+  other.type("Type a word", "{opening} voice is darker than honey ")
+  other.click("Speak")
+  one.click("Speak")
+  one.click("Skip")
+  expect one.count(css(".victory")) == 1 and other.count(css(".victory")) == 0
+  other.click("Skip")
+  for tab in [one, other] {
+    expect tab.texts(css(".entry small")) == ["She dropped the cheese", "A whole compliment"]
+    expect tab.texts(css(".reward"))
+      == ["You took 2 speeches and no hints, and par was 8. That earns every wedge."]
+  }
+}
+
 test "the game starts afresh if what's saved can't be read" {
   tab = open_tab("/")
   say(tab, "O")
