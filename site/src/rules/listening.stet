@@ -26,7 +26,10 @@ pub fn judge(grammar: Grammar, speech: [Word]) -> Verdict {
 
   var hopes: List<Hope> = [[:phrase(:speech)]]
   for at, word in speech {
+    // Her hopes are exactly the ways to finish what has been said.
     invariant hopes.size > 0 and are_hopes_after(grammar, hopes, speech[..at])
+
+    // She had no cause to interrupt any sooner.
     invariant every heard in 0..at { grammar.can_finish(speech[..heard]) }
 
     proof hope_means_ending(grammar, hopes, speech[..at])
