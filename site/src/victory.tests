@@ -17,6 +17,8 @@ test "a win within par earns three wedges, shows her rules, and lasts" {
   expect tab.texts(css(".quirk"))
     == ["Boasts go before “Crow” and titles after, one title for every boast."]
   expect tab.count(css(".plaque .used")) == 3 and tab.count(css(".tray, .gossip")) == 0
+  tab.click("Crows")
+  expect tab.name_of(css(".residents li:first-child .wedges")) == "3 of 3 wedges"
 }
 
 test "one speech over par costs a wedge" {
@@ -27,6 +29,8 @@ test "one speech over par costs a wedge" {
   expect tab.name_of(css(".wedges")) == "2 of 3 wedges" and tab.count(css(".missed")) == 1
   expect tab.texts(css(".reward"))
     == ["You took 9 speeches and no hints. The last wedge needed 8 or fewer."]
+  tab.click("Crows")
+  expect tab.name_of(css(".residents li:first-child .wedges")) == "2 of 3 wedges"
 }
 
 test "a hint costs two wedges, however quick the win" {

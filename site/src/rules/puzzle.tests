@@ -1,3 +1,4 @@
+import ./crows { Crow }
 import ./taste { Taste }
 import ./words
 
@@ -42,4 +43,42 @@ test "the fox gets no tile that she has no use for" {
   expect puzzle.tiles()
     == said("O Crow dazzling elegant peerless Duchess Empress Princess your is than and")
       + said("voice plumage gaze sweeter darker brighter honey midnight starlight")
+}
+
+// A crow's habits without her pairings, which don't change how long or how deep her speeches run.
+fn unpaired(taste: Taste) -> Taste {
+  Taste {
+    ..taste,
+    titles: if taste.titles is :one_each(_) { :one_each(:free) } else { taste.titles },
+    treasures: :free,
+    asides: if taste.asides is none { none } else { :free },
+    oaths: if taste.oaths is none { none } else { :free },
+  }
+}
+
+// There are too many crows to try each. But if a search would succeed forty times before it gives
+// up, the odds that it never does are about 1 in 10^17.
+test "every sort of wild crow finds her puzzle with plenty of derivations to spare" {
+  set_time_limit(2m)
+  var sorts = Set<(Taste, [Kind; 3])>()
+  for number in 9..20_000 {
+    crow = Crow.numbered(number)
+    sorts.add((unpaired(crow.taste), crow.demands))
+  }
+
+  // Two greetings, three ways with titles, and 36 ways to combine the other habits with a demand.
+  expect sorts.size == 2 * 3 * 36
+
+  var rng = random.new(1)
+  for (taste, kinds) in sorts {
+    grammar = taste.grammar()
+    var found = 0
+    for _ in 0..most_derivations {
+      speech = derive(grammar, longest_solution, edit rng) else continue
+      if draw_words(speech, kinds, edit rng) is not none { found += 1 }
+      if found == 40 { break }
+    }
+
+    expect found == 40
+  }
 }
