@@ -36,16 +36,42 @@ every grammar that the program can hold, and speeches of any length:
 | She interrupts at exactly the first word after which no acceptable ending exists, and otherwise not at all. | `judge`, `Puzzle.hear` |
 | Any speech that fits her grammar and has the required words wins, and no other does. | `Puzzle.hear` |
 | The required words are three different words from a speech that her grammar derives, so every puzzle can be won. | `derive`, `Puzzle`, `can_be_won` |
-| An opening that the notebook marks as heard can still be finished, and one that it marks as refused can't. | `Notebook.precedent` |
+| A puzzle has the grammar that its crow's taste gives, and required words of the kinds that she demands. | `Crow.puzzle`, `Puzzle.draw`, `Grammar.of` |
+| The tiles are just the words that her rules mention, and can spell every acceptable speech. | `Puzzle.tiles`, `can_be_spelled` |
+| A new speech goes at the end of the notes, and a repeated one changes nothing. | `Notes.record` |
+| An interrupted speech is saved up to the word that she refused, and any other in full. Judged afresh, it gets the answer that the whole speech got. | `Entry.spoken`, `spoken_gets_same_answer`, app.stet |
+| The notebook has the saved speeches in order, each with the answer that the first two rules give it. | `Notebook`, `Notebook.new` |
+| She's won exactly if some saved speech wins. The first that does is scored, with the wedges that "Playing" gives. | `win_in`, `a_turn_wins_fairly` |
+| A word of the draft is marked as heard, or as refused, exactly if the notebook shows her taking it that way after the same opening. The words after a refused one are marked as wasted. | `Notebook.precedent`, `Precedent.mark` |
+| An opening that's marked as heard can still be finished, and one that's marked as refused can't. | `Notebook.precedent` |
+| The tiles to strike out are exactly those that she has refused where the next tile would land. None of them could lead to a compliment there. | `Notebook.refused_after`, `Draft.add` |
 
-The proofs are about calls that return, and don't rule out a panic. These are **only tested**:
+**Where the proofs stop.** They're about calls that return, and don't rule out a panic. They start
+from a grammar, and say nothing about whether it's the right one for a taste. They end at the values
+that rules/ hands to the page. The one claim about the page is that whatever it saves as a speech
+came from `Entry.spoken`, and that rests on Stet's experimental model of pages.
 
-- Each taste becomes the grammar that was intended, and the hints describe it correctly.
-- A puzzle is found for each crow. The search gives up after 20,000 derivations, where the wordiest
-  tastes that were measured need about 200.
-- The tray has the tiles that a win needs, and strikes out the right ones.
-- The notebook marks all that you've found out, and nothing that you haven't.
-- Editing, typing, scoring, saving, the diagram, and everything that the page shows.
+These are **checked at run time**, each time a crow's puzzle is made, and the page panics if one fails:
+
+- Her grammar has no dead end, left recursion, empty rule or empty choice of words.
+- The search finds a puzzle within 20,000 derivations.
+
+These are **only tested**:
+
+- Each taste becomes the grammar that was intended. [plain_crow.tests](site/src/rules/plain_crow.tests)
+  states the habits again, by counting and without a grammar. All 11,520 mixtures are compared with it
+  on one speech and three slips. Random mixtures are compared on every possible next word, all along
+  a random speech.
+- The hints describe her correctly. The partners that they give are compared with the plain crow's,
+  and the other sentences with a few words of each.
+- A number always gives the same name, taste and required words. crows.tests pins the first 100,000
+  crows, the daily ones from 2027 to 2056, and 1,000 others.
+- A puzzle is found for each pinned crow. For the rest, each sort of wild crow finds at least 40 within
+  the search's limit, which makes a failure very unlikely but not impossible.
+- The page gives the rules the right crow, notes, draft and par, and shows what they answer.
+- The browser's storage gives back what was saved, including a game from the first version. It has
+  no lock, so if two tabs save within a few milliseconds, one change may be lost.
+- Par, typing, the diagram, and every edit of the draft but adding a word.
 
 Tests play the sounds, but nothing checks how they sound. Par is a rule of thumb, four speeches and
 four more for each quirk, and hasn't been tried on players.
@@ -60,7 +86,7 @@ four more for each quirk, and hasn't been tried on players.
 | The rest | Mostly views, each with its own style sheet. |
 
 A crow's number decides her taste and her required words, and saved speeches are judged afresh. So a
-change to the rules' order or to the random draws changes people's puzzles. crows.tests pins some.
+change to the rules' order or to the random draws changes people's puzzles. crows.tests fails if so.
 
 It uses Stet's look, icons, dialog, combobox, tooltips and extra/sortable. It leaves out
 extra/data_table, since the notebook is a list of sentences with nothing to sort or filter;
