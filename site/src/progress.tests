@@ -1,5 +1,6 @@
-import test_tabs { BrowserTab, TabStorageArea, open_tab }
-import ./playing { win_first_crow }
+import test_tabs { BrowserTab, TabStorageArea, css, open_tab }
+import ./playing { say, win_first_crow }
+import ./rules/words { write }
 
 with test_tabs
 
@@ -18,4 +19,19 @@ test "a win outlasts a browser that's killed just after it" {
   win_first_crow(tab)
   kill_and_reopen(tab)
   expect tab.is_visible("The Cheddar is yours!")
+}
+
+test "whatever the fox has done, a killed browser gives back the same notebook and hints" {
+  set_time_limit(3m)
+  crow = Crow.numbered(each(1, 4242))
+  moves = each(1..=3)
+  tab = open_tab("/?crow={crow.number}")
+  say(tab, "O Crow honey")
+  if moves >= 2 { tab.click("Ask for a hint") }
+  if moves >= 3 { say(tab, write(crow.puzzle().solution)) }
+
+  record = css(".notebook, .told, .reward")
+  before = tab.texts(record)
+  kill_and_reopen(tab)
+  expect tab.texts(record) == before
 }
