@@ -88,7 +88,7 @@ test "speeches that overlap in two tabs are both kept, and a win in one reaches 
 test "the game starts afresh if what's saved can't be read" {
   tab = open_tab("/")
   say(tab, "O")
-  tab.store(:local, "flatter-a-crow", "rubbish")
+  tab.store(:unsent, "flatter-a-crow", "rubbish")
   tab.reload()
   say(tab, "O Crow")
   expect tab.texts(css(".entry .words")) == ["O Crow"]

@@ -9,7 +9,10 @@ import ./rules/words { Word }
 data Progress { notes: Map<Int, Notes> = Map() }
 Progress is Json
 
-live saved = storage.slot("flatter-a-crow", Progress {})
+// Only `:unsent` outlasts a killed browser. The first version used `:local`, and what it left there
+// stands in until the next save.
+live saved_by_first_version = storage.slot("flatter-a-crow", Progress {})
+live saved = storage.slot("flatter-a-crow", @saved_by_first_version.value, area: :unsent)
 
 pub fn notes_on(number: CrowNumber) -> Notes { @saved.value.notes.get(number) else Notes {} }
 

@@ -1,4 +1,4 @@
-import test_tabs { BrowserTab, TabStorageArea, css, open_tab }
+import test_tabs { BrowserTab, TabStorageArea, css, open_blank_tab, open_tab }
 import ./playing { say, win_first_crow }
 import ./rules/words { write }
 
@@ -34,4 +34,23 @@ test "whatever the fox has done, a killed browser gives back the same notebook a
   before = tab.texts(record)
   kill_and_reopen(tab)
   expect tab.texts(record) == before
+}
+
+test "the first version's notes are carried on, and one that's given back doesn't return" {
+  set_time_limit(2m)
+  winning = `["o","elegant","peerless","crow","duchess","empress",`
+    + `"your","gaze","be","darker","than","midnight"]`
+  notes = `[1,{"speeches":[` + winning + `],"hints":0}],[2,{"speeches":[["o"]],"hints":1}]`
+  tab = open_blank_tab()
+  tab.store(:local, "flatter-a-crow", `{"notes":[` + notes + `]}`)
+  tab.visit("/?crow=1")
+  tab.click("Start this crow over")
+  tab.click("Give it back")
+  tab.reload()
+  expect tab.count(css(".entry")) == 0
+
+  tab.visit("/?crow=2")
+  say(tab, "O Crow")
+  kill_and_reopen(tab)
+  expect tab.texts(css(".entry .words")) == ["O Crow", "O"] and tab.count(css(".told p")) == 1
 }
