@@ -58,3 +58,10 @@ test "a speech counts even if the page is reloaded halfway through" {
   tab.reload()
   expect tab.texts(css(".entry .words")) == ["O Crow"]
 }
+
+test "a speech that's being put together outlasts a reload" {
+  tab = open_tab("/")
+  pick(tab, "O elegant Crow")
+  tab.reload()
+  expect draft(tab) == "O elegant Crow"
+}
