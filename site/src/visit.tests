@@ -1,4 +1,4 @@
-import test_tabs { css, open_tab, wait }
+import test_tabs { BrowserTab, css, open_tab, wait }
 import ./playing { draft, pick, picture, say }
 
 with test_tabs
@@ -64,4 +64,47 @@ test "a speech that's being put together outlasts a reload" {
   pick(tab, "O elegant Crow")
   tab.reload()
   expect draft(tab) == "O elegant Crow"
+}
+
+type Edit = opener | tile | typing | dragging | removal | erasure | clearing
+type Absence = reloading | closing | visiting_another_crow
+
+fn make_edit(tab: BrowserTab, change: Edit) {
+  match change {
+    :opener => tab.click("“O dazzling Crow”")
+    :tile => tab.click("Empress")
+    :typing => tab.type("Type a word", "your vioce is")
+    :dragging => tab.drag("Remove word 2, dazzling", "Remove word 1, O")
+    :removal => tab.click("Remove word 3, Crow")
+    :erasure => tab.click("Erase")
+    :clearing => tab.click("Clear")
+  }
+}
+
+fn desk(tab: BrowserTab) -> (Text, Text) { (draft(tab), tab.value("Type a word")) }
+
+test "after any edit, the fox can leave in any way and find his speech as it was" {
+  set_time_limit(4m)
+  absence = each(Absence.all)
+  var tab = open_tab("/?crow=1")
+  for change in Edit.all {
+    make_edit(tab, change)
+    left = desk(tab)
+    match absence {
+      :reloading => tab.reload()
+      :closing => {
+        tab.close()
+        tab = open_tab("/?crow=1")
+      }
+      :visiting_another_crow => {
+        tab.click("Crows")
+        tab.click(css(".residents .name", text: "Mrs. Twopenny"))
+        pick(tab, "yet")
+        expect desk(tab) == ("yet ".repeat(Int(change) + 1).trim(), "")
+        tab.back()
+      }
+    }
+
+    expect desk(tab) == left
+  }
 }
