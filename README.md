@@ -22,7 +22,8 @@ It's a web page written in Stet, whose pages are experimental. It has only been 
   your speech nests.
 - Eight resident crows bring in the habits a few at a time. Wild crows mix them, and there's one for
   each day. The address names the crow, as in `?crow=4242`, so you can send one to a friend.
-- Notebooks and hints are saved in the browser. A draft that hasn't been spoken isn't.
+- Notebooks and hints are saved in the browser, and outlast its being killed. Each crow's draft is
+  saved too, though a kill may undo its last edits. If two tabs edit one, the later edit is kept.
 
 ## The rules that it keeps
 

@@ -30,3 +30,16 @@ pub fn record_hint(number: CrowNumber) {
 }
 
 pub fn forget(number: CrowNumber) { @saved.change(it => _ = it.notes.swap_remove(number)) }
+
+// The tiles and the letters that the fox last had in front of him.
+pub data SavedDraft { words: List<Word> = [], typed: Text = "" }
+SavedDraft is Json
+
+// Drafts are saved at every key press, so they have a slot of their own, in the cheaper area.
+live drafts = storage.slot("flatter-a-crow-drafts", Map<Int, SavedDraft>(), shows_notice: false)
+
+pub fn draft_for(number: CrowNumber) -> SavedDraft { @drafts.value.get(number) else SavedDraft {} }
+
+pub fn save_draft(number: CrowNumber, draft: SavedDraft) {
+  @drafts.change(it => it[number] = draft)
+}

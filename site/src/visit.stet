@@ -1,6 +1,6 @@
 // The state of the fox's visit to one crow, and everything that he can do there.
 import ./mood { Mood, mood_after }
-import ./progress
+import ./progress { SavedDraft }
 import ./rules/crows { Crow }
 import ./rules/draft { Draft }
 import ./rules/notebook { Entry, Mark, Notebook, Notes, Precedent }
@@ -20,8 +20,10 @@ type Stage = composing | reciting(said: Int, earlier_notes: Notes) | answered(En
 
 pub helper visit(crow: Crow) {
   var stage = Stage.composing
-  pub var draft = Draft()
-  pub var typed = ""
+
+  // The saved draft is read only on arrival, so that another tab can't change it under the fox.
+  pub var draft = Draft(progress.draft_for(crow.number).words)
+  pub var typed = progress.draft_for(crow.number).typed
 
   pub live puzzle = crow.puzzle()
   pub live tiles: List<Word> = @puzzle.tiles()
@@ -67,11 +69,12 @@ pub helper visit(crow: Crow) {
     if @saying is some(heard) { Precedent { heard }.mark(at) } else { @precedent.mark(at) }
   }
 
-  // Changing the draft ends any recital of it.
+  // Changing the draft ends any recital of it. This saves `typed` too, so change that first.
   pub fn revise(change: fn(edit Draft)) {
     recite.stop()
     @stage = :composing
     change(edit @draft)
+    progress.save_draft(crow.number, SavedDraft { words: @speech, typed: @typed })
   }
 
   pub fn start_from(words: [Word]) {
@@ -91,8 +94,8 @@ pub helper visit(crow: Crow) {
 
   pub fn type_in(text: Str) {
     found = read_typed(text, @tiles)
-    revise(it => for word in found.words { it.add(word) })
     @typed = found.rest
+    revise(it => for word in found.words { it.add(word) })
   }
 
   // Begins the speech, or skips to her answer if it has already begun.
