@@ -46,3 +46,10 @@ test "a word that has no tile is pointed out, and doesn't cost a speech" {
   tab.click("Clear")
   expect tab.value(field) == "" and draft(tab) == ""
 }
+
+test "a word that's left in the field comes before the tile that's clicked next" {
+  tab = open_tab("/")
+  tab.type(field, "O Crow")
+  tab.click("Empress")
+  expect draft(tab) == "O Crow Empress" and tab.value(field) == ""
+}
