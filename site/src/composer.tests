@@ -53,3 +53,15 @@ test "a word that's left in the field comes before the tile that's clicked next"
   tab.click("Empress")
   expect draft(tab) == "O Crow Empress" and tab.value(field) == ""
 }
+
+test "no control of the speech but Clear loses what's been typed" {
+  set_time_limit(3m)
+  text = each("Crow", "vioce is sweeter")
+  tab = open_tab("/")
+  for control in ["Empress", "Erase", "Remove word 1, O", "Insert at the start", "Speak"] {
+    tab.type(field, "O {text}")
+    tab.click(control)
+    expect "{draft(tab)} {tab.value(field)}".contains(text)
+    tab.click("Clear")
+  }
+}
