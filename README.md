@@ -16,6 +16,8 @@ It's a web page written in Stet, whose pages are experimental. It has only been 
 
 - Click tiles or type words, and press **Speak**. In your speech, click a tile to remove it, drag it
   to move it, or click a gap to insert there.
+- A tile that's clicked while you type finishes your word if it can, and otherwise comes after it.
+  Text that has no tile stays in the field.
 - The notebook keeps every speech and her answer. Click one to go on from the words that she liked.
 - A win earns three wedges with no hints and no more speeches than par, two with no hints, and
   otherwise one. A repeated speech isn't counted again. A win also shows her rules, and draws how

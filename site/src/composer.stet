@@ -1,6 +1,5 @@
 import icons { Icon }
 import widgets/combobox
-import ./rules/typing { completions }
 import ./speech_line { SpeechLine }
 import ./tray { Tray }
 import ./visit { visit }
@@ -31,7 +30,7 @@ pub view Composer(game: visit) {
   <Tray
     tiles={game.tiles}
     required={game.puzzle.required}
-    refused={game.notebook.refused_after(game.draft.opening())}
+    refused={game.struck_out}
     on.pick={game.pick(value)}
   />
 }
@@ -56,7 +55,7 @@ view WordField(game: visit) {
       spellcheck="false"
       mode={:auto_highlight}
       text={game.typed}
-      options={completions(game.typed, game.tiles)}
+      options={game.suggestions}
       on.input={game.type_in(value)}
       on.pick={game.pick(value)}
     >

@@ -1,5 +1,5 @@
 import test_tabs { css, open_tab, role, wait }
-import ./playing { draft, narration }
+import ./playing { draft, narration, say }
 
 with test_tabs
 
@@ -64,4 +64,14 @@ test "no control of the speech but Clear loses what's been typed" {
     expect "{draft(tab)} {tab.value(field)}".contains(text)
     tab.click("Clear")
   }
+}
+
+test "a tile can finish the word that's begun, and only such a tile is struck out meanwhile" {
+  tab = open_tab("/")
+  for text in ["O Duchess", "O your"] { say(tab, text) }
+  expect tab.texts(css(".tray .refused")) == ["Duchess", "your"]
+  tab.type(field, "d")
+  expect tab.texts(css(".tray .refused")) == ["Duchess"]
+  tab.click(css(".tray .tile", text: "darker"))
+  expect draft(tab) == "O darker" and tab.value(field) == ""
 }

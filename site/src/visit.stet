@@ -5,7 +5,7 @@ import ./rules/crows { Crow }
 import ./rules/draft { Draft }
 import ./rules/notebook { Entry, Mark, Notebook, Notes, Precedent }
 import ./rules/score { Win, par_for, win_in }
-import ./rules/typing { read_typed, unknown_word }
+import ./rules/typing { completions, read_typed, unknown_word }
 import ./rules/words { Word }
 import ./sound
 import ./wording
@@ -28,6 +28,7 @@ pub helper visit(crow: Crow) {
   pub live puzzle = crow.puzzle()
   pub live tiles: List<Word> = @puzzle.tiles()
   pub live speech: List<Word> = @draft.words()
+  pub live suggestions: List<Word> = completions(@typed, @tiles)
 
   pub live notes: Notes = if @stage is :reciting(_, earlier) {
     earlier
@@ -37,6 +38,10 @@ pub helper visit(crow: Crow) {
 
   pub live notebook = Notebook(@puzzle, @notes)
   live precedent = @notebook.precedent(@speech)
+
+  // While a word is being typed, a tile that doesn't finish it would land one place further on.
+  pub live struck_out: List<Word> = @notebook.refused_after(@draft.opening())
+    .filter(word => @suggestions.is_empty() or @suggestions.has(word))
 
   pub live win: Win? = win_in(@notebook, @notes.hints, par_for(crow.taste))
 
@@ -87,8 +92,9 @@ pub helper visit(crow: Crow) {
     start_from([])
   }
 
+  // The tile finishes the word that's being typed if it can, and otherwise comes after it.
   pub fn pick(word: Word) {
-    @typed = ""
+    if @suggestions.has(word) { @typed = "" } else { finish_typing() }
     revise(it => it.add(word))
   }
 
@@ -98,9 +104,13 @@ pub helper visit(crow: Crow) {
     revise(it => for word in found.words { it.add(word) })
   }
 
+  fn finish_typing() {
+    if not @suggestions.is_empty() { type_in("{@typed} ") }
+  }
+
   // Begins the speech, or skips to her answer if it has already begun.
   pub fn speak() {
-    if not @typed.is_empty() { type_in("{@typed} ") }
+    finish_typing()
     if @speech.is_empty() or not @typed.is_empty() { return }
     entry = Entry(@puzzle, @speech)
     if recite.running {
