@@ -60,3 +60,15 @@ test "starting over asks first, and then erases only this crow's notes, in every
   tab.visit("/?crow=2")
   expect tab.count(css(".entry")) == 1
 }
+
+test "a yes to an old question doesn't erase the game that has begun since" {
+  set_time_limit(2m)
+  (tab, other) = (open_tab("/"), open_tab("/"))
+  win_first_crow(tab)
+  tab.click("Start this crow over")
+  other.click("Start this crow over")
+  other.click("Give it back")
+  say(other, "O Crow")
+  tab.click("Give it back")
+  expect other.texts(css(".entry .words")) == ["O Crow"]
+}
