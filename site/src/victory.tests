@@ -72,3 +72,24 @@ test "a yes to an old question doesn't erase the game that has begun since" {
   tab.click("Give it back")
   expect other.texts(css(".entry .words")) == ["O Crow"]
 }
+
+test "a yes erases nothing that was made after the question was asked" {
+  set_time_limit(3m)
+  (tab, other) = (open_tab("/"), open_tab("/"))
+  win_first_crow(tab)
+  tab.click("Start this crow over")
+  other.click("Start this crow over")
+  other.click("Give it back")
+
+  moves = each(1..=4)
+  other.click("O")
+  if moves >= 2 { other.click("Ask for a hint") }
+  if moves >= 3 { say(other, "O Crow") }
+  if moves >= 4 { win_first_crow(other) }
+
+  game = css(".speech-line .tile, .told, .notebook, .reward")
+  before = other.texts(game)
+  tab.click("Give it back")
+  other.reload()
+  expect other.texts(game) == before
+}
