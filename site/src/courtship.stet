@@ -43,7 +43,7 @@ pub view Courtship(crow: Crow) {
       <div class="desk" tabindex="-1">
         <p class="narration {@game.mood.name}" role="status">{@game.narration}</p>
         if @game.win is some(win) {
-          <Victory crow={crow} win={win} on.start_over={@game.start_over()}/>
+          <Victory crow={crow} win={win} on.start_over={@game.offer_to_start_over()}/>
         } else {
           <Composer game={@game}/>
         }

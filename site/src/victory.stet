@@ -1,4 +1,3 @@
-import widgets/dialog
 import ./diagram { Diagram }
 import ./rules/crows { Crow }
 import ./rules/outline { outline_of }
@@ -10,20 +9,6 @@ import ./wording
 
 // The fox's reward, and the rules that he was up against.
 pub view Victory(crow: Crow, win: Win, on.start_over) {
-  action offer_to_start_over() {
-    skip if running
-
-    detail = "This erases your notebook and your wedges for {crow.name}. Her rules stay the same."
-    if await dialog.confirm(
-      "Give back the cheese?",
-      detail: detail,
-      accept: "Give it back",
-      is_destructive: true,
-    ) {
-      await on.start_over()
-    }
-  }
-
   <section class="victory">
     <header>
       <Wedges count={win.wedges}/>
@@ -44,8 +29,6 @@ pub view Victory(crow: Crow, win: Win, on.start_over) {
     <ul class="secrets">
       for secret in secrets_of(crow.taste) { <li class.quirk={secret.is_quirk}>{secret.text}</li> }
     </ul>
-    <button class="small start-over" on.click={offer_to_start_over()}>
-      "Start this crow over"
-    </button>
+    <button class="small start-over" on.click={on.start_over()}>"Start this crow over"</button>
   </section>
 }

@@ -1,4 +1,5 @@
 // The state of the fox's visit to one crow, and everything that he can do there.
+import widgets/dialog
 import ./mood { Mood, mood_after }
 import ./progress { SavedDraft }
 import ./rules/crows { Crow }
@@ -87,7 +88,19 @@ pub helper visit(crow: Crow) {
     revise(it => it = Draft(words))
   }
 
-  pub fn start_over() {
+  pub action offer_to_start_over() {
+    skip if running
+
+    asked_about = copy @notes
+    is_sure = await dialog.confirm(
+      "Give back the cheese?",
+      detail: "This erases your notebook and your wedges for {crow.name}. Her rules stay the same.",
+      accept: "Give it back",
+      is_destructive: true,
+    )
+
+    // Another tab may have begun a new game while the question was open.
+    if not is_sure or @notes != asked_about { return }
     progress.forget(crow.number)
     start_from([])
   }
