@@ -16,6 +16,9 @@ const config = site.Config { base: "./" }
 // Whichever handler saves a speech, it saves the spoken words, which get the same answer afresh.
 claim before progress.record_speech(_, speech) { Entry.spoken returned speech }
 
+// A notebook is erased only after the player has said yes.
+claim before progress.forget(_) { dialog.confirm returned true }
+
 type Panel = closed | crows | help
 
 view Page() {
