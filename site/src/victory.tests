@@ -1,5 +1,8 @@
-import test_tabs { css, open_tab }
+import json
+import test_tabs { BrowserTab, css, open_tab }
 import ./playing { picture, say, win_first_crow }
+import ./rules/notebook { Notes }
+import ./rules/words
 
 with test_tabs
 
@@ -92,4 +95,19 @@ test "a yes erases nothing that was made after the question was asked" {
   tab.click("Give it back")
   other.reload()
   expect other.texts(game) == before
+}
+
+// Saves a speech without making it, since laying out thousands of tiles would slow the tests.
+fn open_after_speech(number: Int, text: Str) -> BrowserTab {
+  notes = Notes { speeches: [words.parse(text) else panic("a typo")] }
+  tab = open_tab("/?crow={number}")
+  tab.store(:unsent, "flatter-a-crow", "\{\"notes\":[[{number},{json.encode(notes)}]]}")
+  tab
+}
+
+test "a speech with two thousand boasts gets its reward" {
+  set_time_limit(2m)
+  greeting = "O {"elegant peerless ".repeat(1000)} Crow {"Duchess ".repeat(2000)}"
+  tab = open_after_speech(1, "{greeting} your gaze is darker than midnight")
+  expect tab.is_visible("The Cheddar is yours!")
 }
