@@ -111,3 +111,41 @@ test "a speech with two thousand boasts gets its reward" {
   tab = open_after_speech(1, "{greeting} your gaze is darker than midnight")
   expect tab.is_visible("The Cheddar is yours!")
 }
+
+// Repeats every part of the text that's between a pair of bars.
+fn pumped(text: Str, times: Int) -> Text {
+  var speech = ""
+  for at, part in text.split('|').list() {
+    speech.add(part.repeat(if at % 2 == 1 { times } else { 1 }))
+  }
+
+  speech
+}
+
+test "a win is rewarded however far any habit is drawn out" {
+  set_time_limit(4m)
+  (number, text) = each(
+    (
+      1,
+      "O elegant peerless Crow Duchess Duchess your gaze is |sweeter than honey and |darker than midnight",
+    ),
+    (
+      2,
+      "your gaze is |sweeter than honey yet darker than midnight and |sweeter than honey yet brighter than starlight",
+    ),
+    (
+      4,
+      "O elegant elegant Crow Duchess |truly |surely your gaze is darker than honey forever |indeed |",
+    ),
+    (5, "your gaze is |darker and |brighter than starlight |and midnight |O Crow Empress"),
+    (5, "your gaze is darker and brighter than starlight and midnight O Crow |Empress |"),
+    (6, "O elegant Crow your gaze which |larks whom |kings praise |envy |is darker than honey"),
+    (
+      7,
+      "O peerless elegant Crow Duchess Duchess Duchess Duchess your gaze is |far |darker than honey yet |far far |darker than honey",
+    ),
+  )
+
+  tab = open_after_speech(number, pumped(text, each(20, 1500)))
+  expect tab.name_of(css(".wedges")) == "3 of 3 wedges" and tab.is_visible("Start this crow over")
+}
