@@ -21,7 +21,7 @@ It's a web page written in Stet, whose pages are experimental. It has only been 
 - The notebook keeps every speech and her answer. Click one to go on from the words that she liked.
 - A win earns three wedges with no hints and no more speeches than par, two with no hints, and
   otherwise one. A repeated speech isn't counted again. A win also shows her rules, and draws how
-  your speech nests.
+  your speech nests if it has at most 250 words.
 - Eight resident crows bring in the habits a few at a time. Wild crows mix them, and there's one for
   each day. The address names the crow, as in `?crow=4242`, so you can send one to a friend.
 - Notebooks and hints are saved in the browser, and outlast its being killed. Each crow's draft is

@@ -1,6 +1,6 @@
 import ./diagram { Diagram }
 import ./rules/crows { Crow }
-import ./rules/outline { outline_of }
+import ./rules/outline { longest_outlined, outline_of }
 import ./rules/score { Win, par_for }
 import ./rules/secrets { secrets_of }
 import ./travel
@@ -22,7 +22,9 @@ pub view Victory(crow: Crow, win: Win, on.start_over) {
         <button class="primary" on.click={travel.seek_wild_crow()}>"Find a wild crow"</button>
       }
     </header>
-    if outline_of(crow.taste.grammar(), win.entry.speech) is some(outline) {
+    if win.entry.speech.size > longest_outlined {
+      <p class="muted">"Your speech is too long to draw."</p>
+    } else if outline_of(crow.taste.grammar(), win.entry.speech) is some(outline) {
       <Diagram speech={win.entry.speech} outline={outline}/>
     }
     <h3 class="eyebrow">"What she wanted all along"</h3>

@@ -149,3 +149,11 @@ test "a win is rewarded however far any habit is drawn out" {
   tab = open_after_speech(number, pumped(text, each(20, 1500)))
   expect tab.name_of(css(".wedges")) == "3 of 3 wedges" and tab.is_visible("Start this crow over")
 }
+
+test "a speech is drawn up to 250 words, even if nearly every one nests" {
+  opening = "your gaze is darker and brighter than starlight and midnight O Crow"
+  longest = open_after_speech(5, opening + " Empress".repeat(238))
+  expect longest.count(css(".diagram .word")) == 250
+  too_long = open_after_speech(5, opening + " Empress".repeat(239))
+  expect too_long.is_visible("Your speech is too long to draw.")
+}

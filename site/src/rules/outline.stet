@@ -8,8 +8,13 @@ pub data Span { phrase: Phrase, first: Int, last: Int }
 
 pub data Outline { ties: List<Tie> = [], spans: List<Span> = [] }
 
+// Reading goes a few calls deeper for each word, and a browser's stack runs out at about 1,000.
+pub const longest_outlined = 250
+
 // Returns none unless the grammar accepts the speech.
 pub fn outline_of(grammar: Grammar, speech: [Word]) -> Outline? {
+  proved require speech.size <= longest_outlined
+
   readings = read_phrase(grammar, :speech, speech, 0)
   readings.first_where(reading => reading.end == speech.size)?.outline
 }
