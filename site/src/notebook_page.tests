@@ -120,3 +120,9 @@ test "a winning speech with one word too many is saved as cut off, and not as a 
   say(tab, winning)
   expect tab.count(css(".victory")) == 1
 }
+
+test "an opener that she has cut off isn't suggested again" {
+  tab = open_tab("/?crow=4")
+  say(tab, "your voice is sweeter than honey")
+  expect tab.texts(css(".opener")) == ["“O Crow”", "“O dazzling Crow”"]
+}
