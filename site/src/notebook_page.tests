@@ -126,3 +126,14 @@ test "an opener that she has cut off isn't suggested again" {
   say(tab, "your voice is sweeter than honey")
   expect tab.texts(css(".opener")) == ["“O Crow”", "“O dazzling Crow”"]
 }
+
+test "a suggestion always adds to the notebook, and none is left once they've all been tried" {
+  set_time_limit(3m)
+  tab = open_tab("/?crow={each(1..=8)}")
+  for tried in 1..=3 {
+    tab.click(css(".opener:last-child"))
+    tab.click("Speak")
+    tab.click("Skip")
+    expect (tab.count(css(".entry")), tab.count(css(".opener"))) == (tried, 3 - tried)
+  }
+}
