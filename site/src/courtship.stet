@@ -51,7 +51,7 @@ pub view Courtship(crow: Crow) {
     </section>
     <aside>
       <NotebookPage
-        entries={@game.notebook.entries}
+        notebook={@game.notebook}
         par={par_for(crow.taste)}
         is_won={@game.win is not none}
         on.reuse={reuse(value)}

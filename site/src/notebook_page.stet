@@ -1,5 +1,5 @@
 import icons { Icon }
-import ./rules/notebook { Entry }
+import ./rules/notebook { Entry, Notebook }
 import ./rules/words { Word, write }
 import ./wording
 
@@ -13,8 +13,10 @@ const openers: List<List<Word>> = [
 ]
 
 // Every speech so far, with the newest first.
-pub view NotebookPage(entries: [Entry], par: Int, is_won: Bool, on.reuse: List<Word>) {
-  live untried = openers.filter(opener => not entries.any(entry => entry.speech == opener))
+pub view NotebookPage(notebook: Notebook, par: Int, is_won: Bool, on.reuse: List<Word>) {
+  live untried = openers.filter(opener => not notebook.has_answer_to(opener))
+
+  entries = notebook.entries
 
   <section class="notebook leaf">
     <header>

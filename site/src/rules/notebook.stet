@@ -129,6 +129,11 @@ pub fn Notebook.precedent(self, speech: [Word]) -> Precedent {
   Precedent { heard }
 }
 
+// Whether the notebook already shows how she takes this speech.
+pub fn Notebook.has_answer_to(self, speech: [Word]) -> Bool {
+  @entries.any(entry => entry.speech == speech) or @precedent(speech).is_refused
+}
+
 // How many words two speeches have in common before they part.
 fn shared_opening(one: [Word], other: [Word]) -> Int {
   claim 0 <= result <= min(one.size, other.size) and one[..result] == other[..result]
