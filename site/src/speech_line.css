@@ -43,7 +43,8 @@
   text-decoration: line-through;
 }
 
-.selected {
+/* This gives way to the focus ring, which is an outline too. */
+.selected:not(:focus-visible) {
   outline: 2px dashed var(--refused);
   outline-offset: 2px;
 }
