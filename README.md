@@ -12,6 +12,19 @@ It's a web page written in Stet, whose pages are experimental. It has only been 
     stet prove          # proves the claims
     stet release        # writes the site to site/dist
 
+## Questions for the owner
+
+- **Should "an acceptable ending" need the required words?** Today it doesn't, so she lets you finish
+  a compliment that can no longer win. If it did, she'd cut off short probes such as "O Crow".
+- **Is par right?** It counts every quirk, even one that can be dodged: crow 101 falls for a speech
+  with no admirers. Requiring other words would change saved puzzles, and changing par would rescore
+  past wins.
+- **Does it matter that two tabs can clash?** If they save within a few milliseconds, one speech may
+  be lost, even a winning one, or a hint may be charged to a win that came just before it. To stop
+  that, each speech and hint would need a record of its own.
+- **Should the page say when a save can't be read?** Today every crow silently goes back to what the
+  first version saved, if anything. The unreadable text is kept under a key that ends in ".unread".
+
 ## Playing
 
 - Click tiles or type words, and press **Speak**. In your speech, click a tile to remove it, drag it
@@ -51,8 +64,11 @@ every grammar that the program can hold, and speeches of any length:
 
 **Where the proofs stop.** They're about calls that return, and don't rule out a panic. They start
 from a grammar, and say nothing about whether it's the right one for a taste. They end at the values
-that rules/ hands to the page. The one claim about the page is that whatever it saves as a speech
-came from `Entry.spoken`, and that rests on Stet's experimental model of pages.
+that rules/ hands to the page. Of the page, it's proved that whatever it gives to
+`progress.record_speech` came from `Entry.spoken`, that it calls `progress.forget` only after a yes,
+and that it never outlines a speech that's too long. Those rest on Stet's experimental model of
+pages. They don't say that a speech is saved at all, which crow's notes are changed, or that
+progress.stet has no other way to change them.
 
 These are **checked at run time**, each time a crow's puzzle is made, and the page panics if one fails:
 
@@ -72,9 +88,10 @@ These are **only tested**:
 - A puzzle is found for each pinned crow. For the rest, each sort of wild crow finds at least 40 within
   the search's limit, which makes a failure very unlikely but not impossible.
 - The page gives the rules the right crow, notes, draft and par, and shows what they answer.
-- The browser's storage gives back what was saved, including a game from the first version. It has
-  no lock, so if two tabs save within a few milliseconds, one change may be lost.
-- Par, typing, the diagram, and every edit of the draft but adding a word.
+- The browser's storage gives back the notes and the drafts, including a game from the first version.
+  The tests stand in for a killed browser by wiping the areas that one can lose.
+- Starting over erases only the game that the player was asked about.
+- Par, typing, the suggested openers, the diagram, and every edit of the draft but adding a word.
 
 Tests play the sounds, but nothing checks how they sound. Par is a rule of thumb, four speeches and
 four more for each quirk, and hasn't been tried on players.

@@ -16,7 +16,7 @@ const familiar_word_time = 110ms
 const new_word_time = 430ms
 
 // A speech is saved as it begins, so that it counts even if the page is closed halfway. Until it's
-// over, the page shows `earlier_notes`, which don't give away how it ends.
+// over, the visit shows `earlier_notes`, which don't give away how it ends.
 type Stage = composing | reciting(said: Int, earlier_notes: Notes) | answered(Entry)
 
 pub helper visit(crow: Crow) {

@@ -21,7 +21,7 @@ pub data Crow {
   hat: Hat,
   sky: Sky,
   taste: Taste,
-  // The kinds of her required words, which are chosen so that her quirks can't be dodged.
+  // The kinds of her required words. They draw out some of her quirks, but others can be dodged.
   demands: [Kind; 3],
 }
 
