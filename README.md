@@ -85,8 +85,8 @@ These are **only tested**:
   and the other sentences with a few words of each.
 - A number always gives the same name, taste and required words. crows.tests pins the first 100,000
   crows, the daily ones from 2027 to 2056, and 1,000 others.
-- A puzzle is found for each pinned crow. For the rest, each sort of wild crow finds at least 40 within
-  the search's limit, which makes a failure very unlikely but not impossible.
+- A puzzle is found for each pinned crow, and each sort of wild crow finds at least 40 within the
+  search's limit. All 99,999,999 numbers found theirs in one native run, which is too slow for a test.
 - The page gives the rules the right crow, notes, draft and par, and shows what they answer.
 - The browser's storage gives back the notes and the drafts, including a game from the first version.
   The tests stand in for a killed browser by wiping the areas that one can lose.
