@@ -12,19 +12,6 @@ It's a web page written in Stet, whose pages are experimental. It has only been 
     stet prove          # proves the claims
     stet release        # writes the site to site/dist
 
-## Questions for the owner
-
-- **Should "an acceptable ending" need the required words?** Today it doesn't, so she lets you finish
-  a compliment that can no longer win. If it did, she'd cut off short probes such as "O Crow".
-- **Is par right?** It counts every quirk, even one that can be dodged: crow 101 falls for a speech
-  with no admirers. Requiring other words would change saved puzzles, and changing par would rescore
-  past wins.
-- **Does it matter that two tabs can clash?** If they save within a few milliseconds, one speech may
-  be lost, even a winning one, or a hint may be charged to a win that came just before it. To stop
-  that, each speech and hint would need a record of its own.
-- **Should the page say when a save can't be read?** Today every crow silently goes back to what the
-  first version saved, if anything. The unreadable text is kept under a key that ends in ".unread".
-
 ## Playing
 
 - Click tiles or type words, and press **Speak**. In your speech, click a tile to remove it, drag it
@@ -35,17 +22,20 @@ It's a web page written in Stet, whose pages are experimental. It has only been 
 - A win earns three wedges with no hints and no more speeches than par, two with no hints, and
   otherwise one. A repeated speech isn't counted again. A win also shows her rules, and draws how
   your speech nests if it has at most 250 words.
+- Par is a rule of thumb: four speeches, and four more for each quirk, even one that can be dodged.
 - Eight resident crows bring in the habits a few at a time. Wild crows mix them, and there's one for
   each day. The address names the crow, as in `?crow=4242`, so you can send one to a friend.
 - Notebooks and hints are saved in the browser, and outlast its being killed. Each crow's draft is
   saved too, though a kill may undo its last edits. If two tabs edit one, the later edit is kept.
+- Saving has a limit: if two tabs save within a few milliseconds, one change may be lost, even a
+  winning speech, or a hint may be charged to a win that came just before it.
 
 ## The rules that it keeps
 
-"Acceptable" means that her grammar derives the speech, as `accepts` in
-[grammar.stet](site/src/rules/grammar.stet) defines. It doesn't take the required words into account,
-so she lets you finish a proper compliment that can no longer have them. These are **proved**, for
-every grammar that the program can hold, and speeches of any length:
+An acceptable ending is one that fits her grammar, whatever the required words, as `accepts` in
+[grammar.stet](site/src/rules/grammar.stet) defines. Short probes such as "O Crow" are the game, so
+she lets you finish a proper compliment that can no longer win. These are **proved**, for every
+grammar that the program can hold, and speeches of any length:
 
 | Rule | Where |
 |-|-|
@@ -93,8 +83,7 @@ These are **only tested**:
 - Starting over erases only the game that the player was asked about.
 - Par, typing, the suggested openers, the diagram, and every edit of the draft but adding a word.
 
-Tests play the sounds, but nothing checks how they sound. Par is a rule of thumb, four speeches and
-four more for each quirk, and hasn't been tried on players.
+Tests play the sounds, but nothing checks how they sound. Par hasn't been tried on players.
 
 ## The code
 
