@@ -75,3 +75,14 @@ test "a tile can finish the word that's begun, and only such a tile is struck ou
   tab.click(css(".tray .tile", text: "darker"))
   expect draft(tab) == "O darker" and tab.value(field) == ""
 }
+
+test "Speak takes the suggestion that's highlighted" {
+  tab = open_tab("/")
+  tab.type(field, "O elegant Crow d")
+  tab.press("down")
+  tab.click("Speak")
+  wait(3s)
+  expect tab.texts(css(".entry .words")) == ["O elegant Crow Duchess"]
+  expect narration(tab)
+    == "A proper compliment! But she still longs to hear “peerless” and “midnight”."
+}
