@@ -1,4 +1,4 @@
-import test_tabs { css, open_tab, role, wait }
+import test_tabs { BrowserTab, css, open_tab, role, wait }
 import ./playing { draft, narration, say }
 
 with test_tabs
@@ -85,4 +85,74 @@ test "Speak takes the suggestion that's highlighted" {
   expect tab.texts(css(".entry .words")) == ["O elegant Crow Duchess"]
   expect narration(tab)
     == "A proper compliment! But she still longs to hear “peerless” and “midnight”."
+}
+
+fn highlighted(tab: BrowserTab) -> Text {
+  tab.texts(css("[role=option][aria-selected=true]")).join("")
+}
+
+type Finish = enter | space | comma | pasted_words | another_tile | speak | speak_by_keyboard
+
+fn finish_word(tab: BrowserTab, finish: Finish) {
+  match finish {
+    :enter => tab.press("enter")
+    :space => tab.press("space")
+    :comma => tab.press(",")
+    :pasted_words => tab.paste(field, " d ")
+    :another_tile => tab.click(css(".tray .tile", text: "your"))
+    :speak => tab.click("Speak")
+    :speak_by_keyboard => tab.press_in("Speak", "enter")
+  }
+}
+
+test "whatever finishes a typed word takes the suggestion that's highlighted" {
+  set_time_limit(4m)
+  (finish, then) = each(
+    (Finish.enter, ""),
+    (Finish.space, ""),
+    (Finish.comma, ""),
+    (Finish.pasted_words, " dazzling"),
+    (Finish.another_tile, " your"),
+    (Finish.speak, ""),
+    (Finish.speak_by_keyboard, ""),
+  )
+
+  tab = open_tab("/")
+  for (keys, word) in [
+    ("", "dazzling"),
+    ("down", "Duchess"),
+    ("down down", "darker"),
+    ("up", "darker"),
+    ("down down a", "dazzling"),
+    ("a down backspace", "dazzling"),
+    ("down escape", "dazzling"),
+    ("down escape up", "darker"),
+  ] {
+    tab.type(field, "d")
+    for key in keys.words() { tab.press(key) }
+    expect highlighted(tab) == if keys.ends_with("escape") { "" } else { word }
+    finish_word(tab, finish)
+    expect draft(tab) == word + then and tab.value(field) == ""
+    tab.click("Clear")
+  }
+}
+
+test "a highlight is kept while the fox is away from the field, but not for his next word" {
+  tab = open_tab("/")
+  tab.type(field, "O d")
+  tab.press("down")
+  tab.click("Erase")
+  expect tab.count(role(:option)) == 0
+  tab.click(field)
+  expect highlighted(tab) == "Duchess"
+  for key in ["space", "d", "space"] { tab.press(key) }
+  expect draft(tab) == "Duchess dazzling"
+}
+
+test "a click on a tile or a suggestion that finishes the word beats the highlight" {
+  tab = open_tab("/")
+  tab.type(field, "d")
+  for _ in 0..2 { tab.press("down") }
+  tab.click(each(css(".tray .tile", text: "Duchess"), role(:option, "Duchess")))
+  expect draft(tab) == "Duchess" and tab.value(field) == ""
 }
