@@ -17,6 +17,12 @@
   background: none;
 }
 
+/* A suggestion under the pointer mustn't look like the highlighted one. */
+.word-field :global([role="option"]:hover:not([aria-selected="true"])) {
+  background: none;
+  text-decoration: underline;
+}
+
 .speak {
   min-width: 6rem;
   margin-left: auto;

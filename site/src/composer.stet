@@ -36,6 +36,10 @@ pub view Composer(game: visit) {
 }
 
 view WordField(game: visit) {
+  // Leaving the field only hides the list. Closing it would lose the highlight before the click on
+  // Speak or on a tile had come.
+  var has_focus = false
+
   // While the field is empty, its editing keys work on the tiles instead.
   fn edit_tiles(event: KeyEvent) {
     if not game.typed.is_empty() { return }
@@ -48,18 +52,35 @@ view WordField(game: visit) {
   }
 
   <div class="word-field" on.keydown={edit_tiles(event)}>
-    <combobox.Combobox
+    <input
+      type="text"
+      role="combobox"
       aria-label="Type a word"
+      aria-autocomplete="list"
+      aria-expanded={@has_focus and game.list.is_showing}
+      aria-controls={game.list.id}
+      aria-activedescendant={if @has_focus { game.list.active_id } else { none }}
       placeholder="or type…"
+      autocomplete="off"
       autocapitalize="none"
       spellcheck="false"
-      mode={:auto_highlight}
-      text={game.typed}
-      options={game.suggestions}
-      on.input={game.type_in(value)}
-      on.pick={game.pick(value)}
-    >
-      view row(word) { {word.text} }
-    </combobox.Combobox>
+      value={game.typed}
+      on.input={
+        game.type_in(value)
+        game.list.start_over()
+      }
+      on.keydown={_ = game.list.press(event)}
+      on.click={game.list.open()}
+      on.focus={@has_focus = true}
+      on.blur={@has_focus = false}
+    />
+    if @has_focus {
+      <combobox.Listbox
+        list={game.list}
+        no_options={if game.typed.is_empty() { "" } else { "No matches" }}
+      >
+        view row(word) { {word.text} }
+      </combobox.Listbox>
+    }
   </div>
 }

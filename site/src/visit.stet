@@ -1,4 +1,5 @@
 // The state of the fox's visit to one crow, and everything that he can do there.
+import widgets/combobox
 import widgets/dialog
 import ./mood { Mood, mood_after }
 import ./progress { SavedDraft }
@@ -6,7 +7,7 @@ import ./rules/crows { Crow }
 import ./rules/draft { Draft }
 import ./rules/notebook { Entry, Mark, Notebook, Notes, Precedent }
 import ./rules/score { Win, par_for, win_in }
-import ./rules/typing { completions, read_typed, unknown_word }
+import ./rules/typing { Highlight, completions, read_typed, unknown_word }
 import ./rules/words { Word }
 import ./sound
 import ./wording
@@ -30,6 +31,10 @@ pub helper visit(crow: Crow) {
   pub live tiles: List<Word> = @puzzle.tiles()
   pub live speech: List<Word> = @draft.words()
   pub live suggestions: List<Word> = completions(@typed, @tiles)
+  pub live list = combobox.choices(@suggestions, mode: :auto_highlight, on.pick: pick(value))
+
+  live highlight: Highlight? =
+    @list.active.map(at => Highlight { letters: @typed, word: @suggestions[at] })
 
   pub live notes: Notes = if @stage is :reciting(_, earlier) {
     earlier
@@ -112,7 +117,7 @@ pub helper visit(crow: Crow) {
   }
 
   pub fn type_in(text: Str) {
-    found = read_typed(text, @tiles)
+    found = read_typed(text, @tiles, highlight: @highlight)
     @typed = found.rest
     revise(it => for word in found.words { it.add(word) })
   }

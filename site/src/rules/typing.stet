@@ -7,15 +7,24 @@ pub fn completions(letters: Str, tiles: [Word]) -> List<Word> {
   tiles.filter(word => word.text.lower_ascii().starts_with(letters.lower_ascii()))
 }
 
+// The suggestion that's highlighted for the letters in the field.
+pub data Highlight { letters: Text, word: Word }
+
 pub data Typed { words: List<Word>, rest: Text }
 
-// A space or a comma finishes a word, which becomes the first tile that it could be. `rest` has the
-// word that's still being typed, or else everything from the first word that has no tile.
-pub fn read_typed(text: Str, tiles: [Word]) -> Typed {
+// A space or a comma finishes a word. The first takes the highlight, unless it has new letters, and
+// any other becomes the first tile that it could be. `rest` has the word that's still being typed,
+// or else everything from the first word that has no tile.
+pub fn read_typed(text: Str, tiles: [Word], highlight: Highlight? = none) -> Typed {
   spaced = text.replace(",", " ")
   var words = List<Word>(), rest: Str = spaced.trim_start()
   while rest.cut(' ') is (letters, some(after)) {
-    words.push(completions(letters, tiles).first() else break)
+    if words.is_empty() and highlight is some(seen) and seen.letters.starts_with(letters) {
+      words.push(seen.word)
+    } else {
+      words.push(completions(letters, tiles).first() else break)
+    }
+
     rest = after.trim_start()
   }
 

@@ -6,6 +6,13 @@ expect read_typed(" o,  da cr du", tiles) == Typed { words: [:o, :dazzling, :cro
 expect read_typed("o épatant crow ", tiles) == Typed { words: [:o], rest: "épatant crow " }
 expect read_typed("honey ", tiles) == Typed { words: [], rest: "honey " }
 
+test "a highlight holds for the letters that it was shown for, and for one word" {
+  highlight = Highlight { letters: "d", word: :darker }
+  expect read_typed("d d ", tiles, highlight: highlight).words == [:darker, :dazzling]
+  expect read_typed("da ", tiles, highlight: highlight).words == [:dazzling]
+  expect read_typed("o d ", tiles, highlight: highlight).words == [:o, :dazzling]
+}
+
 test "a word that's typed in full is never taken for another" {
   for word in Word.all { expect completions(word.text, Word.all) == [word] }
 }
