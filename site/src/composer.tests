@@ -156,3 +156,9 @@ test "a click on a tile or a suggestion that finishes the word beats the highlig
   tab.click(each(css(".tray .tile", text: "Duchess"), role(:option, "Duchess")))
   expect draft(tab) == "Duchess" and tab.value(field) == ""
 }
+
+test "a sentence can be pasted with its punctuation and its quotation marks" {
+  tab = open_tab("/")
+  tab.paste(field, "“O Crow! Your voice is sweeter than honey.”")
+  expect draft(tab) == "O Crow your voice is sweeter than honey" and tab.value(field) == ""
+}
