@@ -91,13 +91,14 @@ fn highlighted(tab: BrowserTab) -> Text {
   tab.texts(css("[role=option][aria-selected=true]")).join("")
 }
 
-type Finish = enter | space | comma | pasted_words | another_tile | speak | speak_by_keyboard
+type Finish = enter | space | comma | exclamation | pasted_words | another_tile | speak | speak_by_keyboard
 
 fn finish_word(tab: BrowserTab, finish: Finish) {
   match finish {
     :enter => tab.press("enter")
     :space => tab.press("space")
     :comma => tab.press(",")
+    :exclamation => tab.press("!")
     :pasted_words => tab.paste(field, " d ")
     :another_tile => tab.click(css(".tray .tile", text: "your"))
     :speak => tab.click("Speak")
@@ -111,6 +112,7 @@ test "whatever finishes a typed word takes the suggestion that's highlighted" {
     (Finish.enter, ""),
     (Finish.space, ""),
     (Finish.comma, ""),
+    (Finish.exclamation, ""),
     (Finish.pasted_words, " dazzling"),
     (Finish.another_tile, " your"),
     (Finish.speak, ""),
@@ -161,4 +163,16 @@ test "a sentence can be pasted with its punctuation and its quotation marks" {
   tab = open_tab("/")
   tab.paste(field, "“O Crow! Your voice is sweeter than honey.”")
   expect draft(tab) == "O Crow your voice is sweeter than honey" and tab.value(field) == ""
+}
+
+test "a typed mark leaves nothing in the field, but a stray character stays and costs no speech" {
+  tab = open_tab("/")
+  tab.type(field, "\"O... Crow?!\"")
+  expect draft(tab) == "O Crow" and tab.value(field) == ""
+  tab.click("Clear")
+  tab.type(field, "O Crow# ")
+  tab.click("Speak")
+  wait(1s)
+  expect draft(tab) == "O" and tab.value(field) == "Crow# "
+  expect narration(tab) == "The fox has no tile for “Crow#”." and tab.count(css(".entry")) == 0
 }

@@ -16,3 +16,30 @@ test "a highlight holds for the letters that it was shown for, and for one word"
 test "a word that's typed in full is never taken for another" {
   for word in Word.all { expect completions(word.text, Word.all) == [word] }
 }
+
+const marks = [".", "!", "?", ";", ":", "\"", "“", "”"]
+
+type Piece = mark | space | letter | word | stray
+
+test "wherever a mark of punctuation comes, it acts as a comma does" (pieces: List<Piece>) {
+  var text = ""
+  for piece in pieces {
+    text.add(match piece {
+      :mark => ","
+      :space => " "
+      :letter => "d"
+      :word => "Crow"
+      :stray => "#"
+    })
+  }
+
+  for mark in marks {
+    expect read_typed(text.replace(",", mark), tiles) == read_typed(text, tiles)
+  }
+}
+
+test "any other stray character is refused, and stays in the field" {
+  for stray in `#$%&'()*+-/<=>@[\]^_{|}~0é‘’«»…—`.chars {
+    expect read_typed("O Crow{stray} ", tiles) == Typed { words: [:o], rest: "Crow{stray} " }
+  }
+}
