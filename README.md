@@ -16,6 +16,8 @@ It's a web page written in Stet, whose pages are experimental. It has only been 
 
 - Click tiles or type words, and press **Speak**. In your speech, click a tile to remove it, drag it
   to move it, or click a gap to insert there.
+- A space finishes a typed word, and so does any of `, . ! ? ; :` or a double quotation mark, straight
+  or curly. Any other stray character is refused.
 - Whatever finishes a typed word takes the highlighted suggestion, even once you've left the field.
   That's the first, unless you've moved the highlight since your last letter or Escape.
 - A tile that's clicked while you type finishes your word if it can, and otherwise comes after it.

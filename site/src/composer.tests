@@ -91,7 +91,15 @@ fn highlighted(tab: BrowserTab) -> Text {
   tab.texts(css("[role=option][aria-selected=true]")).join("")
 }
 
-type Finish = enter | space | comma | exclamation | pasted_words | another_tile | speak | speak_by_keyboard
+type Finish =
+  | enter
+  | space
+  | comma
+  | exclamation
+  | pasted_words
+  | another_tile
+  | speak
+  | speak_by_keyboard
 
 fn finish_word(tab: BrowserTab, finish: Finish) {
   match finish {

@@ -1,6 +1,8 @@
 // Turns typed letters into tiles.
 import ./words { Word }
 
+const punctuation = [",", ".", "!", "?", ";", ":", "\"", "“", "”"]
+
 // The tiles that start with these letters, in either case.
 pub fn completions(letters: Str, tiles: [Word]) -> List<Word> {
   if letters.is_empty() { return [] }
@@ -12,11 +14,13 @@ pub data Highlight { letters: Text, word: Word }
 
 pub data Typed { words: List<Word>, rest: Text }
 
-// A space or a comma finishes a word. The first takes the highlight, unless it has new letters, and
-// any other becomes the first tile that it could be. `rest` has the word that's still being typed,
-// or else everything from the first word that has no tile.
+// A space or punctuation finishes a word. The first takes the highlight, unless it has new letters,
+// and any other becomes the first tile that it could be. `rest` has the word that's still being
+// typed, or else everything from the first word that has no tile.
 pub fn read_typed(text: Str, tiles: [Word], highlight: Highlight? = none) -> Typed {
-  spaced = text.replace(",", " ")
+  var spaced: Text = text
+  for mark in punctuation { spaced = spaced.replace(mark, " ") }
+
   var words = List<Word>(), rest: Str = spaced.trim_start()
   while rest.cut(' ') is (letters, some(after)) {
     if words.is_empty() and highlight is some(seen) and seen.letters.starts_with(letters) {
