@@ -1,4 +1,4 @@
-import test_tabs { BrowserTab, TabStorageArea, css, open_blank_tab, open_tab }
+import test_tabs { BrowserTab, TabStorageArea, css, open_blank_tab, open_tab, wait }
 import ./playing { say, win_first_crow }
 import ./rules/words { write }
 
@@ -53,4 +53,36 @@ test "the first version's notes are carried on, and one that's given back doesn'
   say(tab, "O Crow")
   kill_and_reopen(tab)
   expect tab.texts(css(".entry .words")) == ["O Crow", "O"] and tab.count(css(".told p")) == 1
+}
+
+const slot_key = "flatter-a-crow"
+const notice = "Your saved games couldn’t be read. Their text has been kept in this browser."
+
+const save_with_unknown_word = `{"notes":[[1,{"speeches":[["o","elegant","peerless","crow",`
+  + `"duchess","empress","your","gaze","be","darker","than","midnight"]],"hints":0}],`
+  + `[2,{"speeches":[["zzz"]],"hints":0}]]}`
+
+// Screen readers announce what's in a live region.
+fn has_notice(tab: BrowserTab) -> Bool { tab.count(css("[aria-live]", showing: notice)) == 1 }
+
+fn has_kept(tab: BrowserTab, area: TabStorageArea, text: Str) -> Bool {
+  tab.stored_keys(area).any(key => tab.stored(area, key) == text)
+}
+
+// Only an open page can store in `:unsent`, so this opens one and then loads it afresh.
+fn open_with_save(text: Str?) -> BrowserTab {
+  tab = open_tab("/")
+  tab.store(:unsent, slot_key, text, is_heard: false)
+  tab.reload()
+  tab
+}
+
+test "a save that can't be read is kept, and the page says so until it's left" {
+  tab = open_with_save(save_with_unknown_word)
+  expect has_notice(tab)
+  say(tab, "O Crow")
+  wait(1m)
+  expect has_notice(tab) and has_kept(tab, :unsent, save_with_unknown_word)
+  tab.reload()
+  expect not has_notice(tab) and tab.texts(css(".entry .words")) == ["O Crow"]
 }
