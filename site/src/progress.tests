@@ -86,3 +86,90 @@ test "a save that can't be read is kept, and the page says so until it's left" {
   tab.reload()
   expect not has_notice(tab) and tab.texts(css(".entry .words")) == ["O Crow"]
 }
+
+type Save = absent | readable | unreadable
+
+fn text_of(save: Save) -> Text? {
+  match save {
+    :absent => none
+    :readable => `{"notes":[[1,{"speeches":[["o"]],"hints":0}]]}`
+    :unreadable => save_with_unknown_word
+  }
+}
+
+test "the notice shows exactly if the save that's in use can't be read" {
+  set_time_limit(2m)
+  (current, first_version) = (each(Save.all), each(Save.all))
+  tab = open_with_save(text_of(current))
+  tab.store(:local, slot_key, text_of(first_version))
+  tab.store(:local, "flatter-a-crow-drafts", "zzz")
+  tab.reload()
+  in_use = if current == :absent { first_version } else { current }
+  expect has_notice(tab) == (in_use == :unreadable)
+
+  tab.click("Ask for a hint")
+  tab.reload()
+  expect not has_notice(tab)
+  expect has_kept(tab, :unsent, save_with_unknown_word) == (current == :unreadable)
+  expect tab.stored(:local, slot_key) == text_of(first_version)
+}
+
+test "any kind of damage gets the notice" {
+  damaged = each("", "null", `{"notes":[[1,{"speeches":[["o"`, `{"notes":[[1,{"hints":-1}]]}`)
+  expect has_notice(open_with_save(damaged))
+}
+
+type Move = speech | hint | starting_over
+
+test "no move sets aside a save in silence, even one that was spoiled behind the page's back" {
+  set_time_limit(3m)
+  (move, is_heard) = (each(Move.all), each(true, false))
+  tab = open_tab("/")
+  if move == :starting_over { win_first_crow(tab) } else { say(tab, "O") }
+  tab.store(:unsent, slot_key, save_with_unknown_word, is_heard: is_heard)
+  expect has_notice(tab) == is_heard
+  match move {
+    :speech => say(tab, "O Crow")
+    :hint => tab.click("Ask for a hint")
+    :starting_over => for control in ["Start this crow over", "Give it back"] { tab.click(control) }
+  }
+
+  expect tab.stored(:unsent, slot_key) != save_with_unknown_word
+  expect has_notice(tab) and has_kept(tab, :unsent, save_with_unknown_word)
+}
+
+test "the notice follows the fox until it's dismissed, and comes back only for another loss" {
+  tab = open_with_save(save_with_unknown_word)
+  tab.click("Crows")
+  tab.click(css(".residents .name", text: "Mrs. Twopenny"))
+  expect has_notice(tab)
+  tab.click("Dismiss")
+  tab.click("Ask for a hint")
+  expect not has_notice(tab)
+
+  tab.store(:unsent, slot_key, "zzz")
+  tab.click("Ask for a hint")
+  expect has_notice(tab)
+  expect has_kept(tab, :unsent, save_with_unknown_word) and has_kept(tab, :unsent, "zzz")
+}
+
+test "the notice is in view however the page is scrolled, and every control can still be used" {
+  set_time_limit(2m)
+  (width, height) = each((340, 560), (390, 800), (1280, 700))
+  tab = open_with_save(save_with_unknown_word)
+  tab.resize(width, height)
+  for control in ["Ask for a hint", "O", "midnight", "Speak", "Crows", "Close"] {
+    box = tab.bounding_box(css("*", text: notice))
+    expect box.x >= 0.0 and box.x + box.width <= F64(width)
+    expect box.y >= 0.0 and box.y + box.height <= F64(height)
+    tab.click(control)
+  }
+}
+
+test "play goes on in a browser that has no room to keep the text, and it's left where it is" {
+  tab = open_with_save(save_with_unknown_word)
+  tab.set_storage_full(true)
+  for text in ["O", "O Crow"] { say(tab, text) }
+  expect tab.texts(css(".entry .words")) == ["O Crow", "O"]
+  expect has_notice(tab) and tab.stored(:unsent, slot_key) == save_with_unknown_word
+}
