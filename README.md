@@ -31,6 +31,10 @@ It's a web page written in Stet, whose pages are experimental. It has only been 
   each day. The address names the crow, as in `?crow=4242`, so you can send one to a friend.
 - Notebooks and hints are saved in the browser, and outlast its being killed. Each crow's draft is
   saved too, though a kill may undo its last edits. If two tabs edit one, the later edit is kept.
+- If the saved games can't be read, a notice says so until it's dismissed or the page is left, and
+  play goes on. The next save moves their text to "flatter-a-crow.unread", or ".unread.2" and so on.
+  The first version's save gets the notice only while it's the one in use, and its text stays where
+  it is. An unreadable draft gets none.
 - Saving has a limit: if two tabs save within a few milliseconds, one change may be lost, even a
   winning speech, or a hint may be charged to a win that came just before it.
 
@@ -84,6 +88,7 @@ These are **only tested**:
 - The page gives the rules the right crow, notes, draft and par, and shows what they answer.
 - The browser's storage gives back the notes and the drafts, including a game from the first version.
   The tests stand in for a killed browser by wiping the areas that one can lose.
+- No move sets aside a save that can't be read without the notice.
 - Starting over erases only the game that the player was asked about.
 - Par, typing, the suggested openers, the diagram, and every edit of the draft but adding a word.
 
@@ -101,6 +106,6 @@ Tests play the sounds, but nothing checks how they sound. Par hasn't been tried 
 A crow's number decides her taste and her required words, and saved speeches are judged afresh. So a
 change to the rules' order or to the random draws changes people's puzzles. crows.tests fails if so.
 
-It uses Stet's look, icons, dialog, combobox, tooltips and extra/sortable. It leaves out
-extra/data_table, since the notebook is a list of sentences with nothing to sort or filter;
-shortcuts, since its few keys belong to one field; and toasts, since her answer has to stay in view.
+It uses Stet's look, icons, dialog, combobox, toasts, tooltips and extra/sortable. It leaves out
+extra/data_table, since the notebook is a list of sentences with nothing to sort or filter, and
+shortcuts, since its few keys belong to one field.

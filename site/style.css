@@ -38,6 +38,10 @@ h2, h3 {
   color: var(--ink);
 }
 
+/* A notice stays at the foot of the window, so there's room to scroll the page clear of it. */
+.page:has(.toast) { padding-bottom: 6rem; }
+html:has(.toast) { scroll-padding-bottom: 6rem; }
+
 .masthead {
   display: flex;
   flex-wrap: wrap;

@@ -1,6 +1,7 @@
 import icons { Icon }
 import site
 import widgets/dialog
+import widgets/toasts
 import widgets/tooltips
 import ./courtship { Courtship }
 import ./help { Help }
@@ -54,6 +55,7 @@ view Page() {
       <Overlay title="How to play" on.close={@panel = :closed}><Help/></Overlay>
     }
     <dialog.ConfirmDialog/>
+    <toasts.ToastList/>
     <tooltips.Tooltips/>
   </div>
 }

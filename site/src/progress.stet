@@ -1,6 +1,7 @@
 // What's kept in the browser between visits.
 import json { Json }
 import storage
+import widgets/toasts
 import ./rules/crows { Crow, CrowNumber }
 import ./rules/notebook { Notebook, Notes }
 import ./rules/score { Win, par_for, win_in }
@@ -14,6 +15,32 @@ Progress is Json
 live saved_by_first_version = storage.slot("flatter-a-crow", Progress {})
 live saved = storage.slot("flatter-a-crow", @saved_by_first_version.value, area: :unsent)
 
+live is_unreadable =
+  @saved.is_unreadable or (@saved.found is none and @saved_by_first_version.is_unreadable)
+
+task watch_for_unreadable_save {
+  run while @is_unreadable
+
+  say_save_is_unreadable()
+}
+
+fn say_save_is_unreadable() {
+  toasts.show(
+    "Your saved games couldn’t be read. Their text has been kept in this browser.",
+    kind: :warning,
+    duration: 0s,
+  )
+}
+
+// Saving sets aside any text that can't be read. A tab that was frozen may not have heard of that
+// text yet, and the task would never see it, so this looks first.
+fn save(change: pure fn(edit Progress)) {
+  has_said_so = @is_unreadable
+  @saved.read_again()
+  if @is_unreadable and not has_said_so { say_save_is_unreadable() }
+  @saved.change(change)
+}
+
 pub fn notes_on(number: CrowNumber) -> Notes { @saved.value.notes.get(number) else Notes {} }
 
 pub fn win_over(crow: Crow) -> Win? {
@@ -22,14 +49,14 @@ pub fn win_over(crow: Crow) -> Win? {
 }
 
 pub fn record_speech(number: CrowNumber, speech: [Word]) {
-  @saved.change(it => it.notes.get_or_insert(number, Notes {}).record(speech))
+  save(it => it.notes.get_or_insert(number, Notes {}).record(speech))
 }
 
 pub fn record_hint(number: CrowNumber) {
-  @saved.change(it => it.notes.get_or_insert(number, Notes {}).hints += 1)
+  save(it => it.notes.get_or_insert(number, Notes {}).hints += 1)
 }
 
-pub fn forget(number: CrowNumber) { @saved.change(it => _ = it.notes.swap_remove(number)) }
+pub fn forget(number: CrowNumber) { save(it => _ = it.notes.swap_remove(number)) }
 
 // The tiles and the letters that the fox last had in front of him.
 pub data SavedDraft { words: List<Word> = [], typed: Text = "" }
