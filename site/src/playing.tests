@@ -17,6 +17,6 @@ pub fn draft(tab: BrowserTab) -> Text { tab.texts(css(".speech-line .tile")).joi
 pub fn narration(tab: BrowserTab) -> Text { tab.texts(css(".narration")).join("") }
 pub fn picture(tab: BrowserTab) -> Text { tab.name_of(css(".scene")) }
 
-pub fn win_first_crow(tab: BrowserTab) {
-  say(tab, "O elegant peerless Crow Duchess Empress your gaze is darker than midnight")
-}
+pub const first_win = "O elegant peerless Crow Duchess Empress your gaze is darker than midnight"
+
+pub fn win_first_crow(tab: BrowserTab) { say(tab, first_win) }

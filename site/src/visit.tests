@@ -1,5 +1,5 @@
 import test_tabs { BrowserTab, css, open_tab, wait }
-import ./playing { draft, pick, picture, say }
+import ./playing { draft, first_win, pick, picture, say }
 
 with test_tabs
 
@@ -107,4 +107,25 @@ test "after any edit, the fox can leave in any way and find his speech as it was
 
     expect desk(tab) == left
   }
+}
+
+fn begin_speech(tab: BrowserTab, text: Str) {
+  tab.paste("Type a word", "{text} ")
+  tab.click("Speak")
+}
+
+// The first crow's wedges in the list of crows, and whether she has her cheese there.
+fn first_portrait(tab: BrowserTab) -> (Text, Bool) {
+  wedges = tab.name_of(css(".residents li:first-child .wedges"))
+  (wedges, tab.count(css(".residents li:first-child .portrait > g:not(.crow)")) == 1)
+}
+
+test "the list of crows shows her as she was until she answers" {
+  tab = open_tab("/")
+  tab.set_frame_rate(4)
+  begin_speech(tab, first_win)
+  tab.click("Crows")
+  expect first_portrait(tab) == ("0 of 3 wedges", true)
+  wait(6s)
+  expect first_portrait(tab) == ("3 of 3 wedges", false)
 }
