@@ -129,3 +129,65 @@ test "the list of crows shows her as she was until she answers" {
   wait(6s)
   expect first_portrait(tab) == ("3 of 3 wedges", false)
 }
+
+// All that the page says, and all that it marks, apart from the recital itself.
+fn all_that_shows(tab: BrowserTab) -> (List<Text>, Int) {
+  text = tab.texts(css(".masthead, .plaque, .speech-line, .tray, aside, .victory, dialog"))
+  marks = tab.count(css(".refused, .wasted, .selected, .missed, .offended, .pleased, .singing"))
+  (text, marks)
+}
+
+test "whatever her answer will be, nothing in the tab changes with it until she gives it" {
+  set_time_limit(3m)
+  text = each(first_win, "O Crow Duchess", "O elegant", "O Crow")
+  tab = open_tab("/")
+  tab.set_frame_rate(4)
+  tab.paste("Type a word", "{text} ")
+  tab.click("Crows")
+  before = all_that_shows(tab)
+  tab.click("Close")
+  tab.click("Speak")
+  tab.click("Crows")
+  for _ in text.words() {
+    expect picture(tab) == "Miss Pinfeather preens." and all_that_shows(tab) == before
+    wait(new_word_time)
+  }
+
+  expect all_that_shows(tab) != before
+}
+
+type Ending = skipping | editing | reloading | leaving | coming_back
+
+test "a win counts from its first word, and shows as soon as she's no longer listening" {
+  set_time_limit(3m)
+  ending = each(Ending.all)
+  (other, tab) = (open_tab("/?crow=1"), open_tab("/?crow=1"))
+  begin_speech(tab, first_win)
+  expect other.is_visible("The Cheddar is yours!")
+  match ending {
+    :skipping => tab.click("Skip")
+    :editing => tab.click("Erase")
+    :reloading => tab.reload()
+    :leaving | :coming_back => {
+      tab.click("Crows")
+      tab.click(css(".residents .name", text: "Mrs. Twopenny"))
+      if ending == :coming_back { tab.back() }
+    }
+  }
+
+  expect tab.is_visible("The Cheddar is yours!") == (ending != :leaving)
+  tab.click("Crows")
+  expect first_portrait(tab) == ("3 of 3 wedges", false)
+}
+
+test "the end of a speech that was left halfway doesn't give away the next crow's answer" {
+  tab = open_tab("/?crow=2")
+  tab.set_frame_rate(4)
+  begin_speech(tab, "O Crow")
+  tab.click("Crows")
+  tab.click(css(".residents .name", text: "Miss Pinfeather"))
+  begin_speech(tab, first_win)
+  tab.click("Crows")
+  wait(3s)
+  expect first_portrait(tab) == ("0 of 3 wedges", true)
+}
