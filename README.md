@@ -22,6 +22,8 @@ It's a web page written in Stet, whose pages are experimental. It has only been 
   That's the first, unless you've moved the highlight since your last letter or Escape.
 - A tile that's clicked while you type finishes your word if it can, and otherwise comes after it.
   Text that has no tile stays in the field.
+- A speech counts from its first word, but that tab shows no result, even in the list of crows, until
+  she answers. Editing the speech or going to another crow ends it early.
 - The notebook keeps every speech and her answer. Click one to go on from the words that she liked.
 - A win earns three wedges with no hints and no more speeches than par, two with no hints, and
   otherwise one. A repeated speech isn't counted again. A win also shows her rules, and draws how
@@ -88,6 +90,7 @@ These are **only tested**:
 - The page gives the rules the right crow, notes, draft and par, and shows what they answer.
 - The browser's storage gives back the notes and the drafts, including a game from the first version.
   The tests stand in for a killed browser by wiping the areas that one can lose.
+- Nothing in a tab shows a speech's result while she's listening to it.
 - No move sets aside a save that can't be read without the notice.
 - Starting over erases only the game that the player was asked about.
 - Par, typing, the suggested openers, the diagram, and every edit of the draft but adding a word.

@@ -41,10 +41,25 @@ fn save(change: pure fn(edit Progress)) {
   @saved.change(change)
 }
 
-pub fn notes_on(number: CrowNumber) -> Notes { @saved.value.notes.get(number) else Notes {} }
+// A speech is saved as it begins, so that it counts even if the page is closed halfway. Until it's
+// over, this tab is given her earlier notes, which don't give away how it ends.
+data Listener { number: CrowNumber, notes: Notes }
+
+var listener: Listener? = none
+
+fn shown_notes(number: CrowNumber) -> Notes? {
+  if @listener is some(her) and her.number == number { return her.notes }
+  @saved.value.notes.get(number)
+}
+
+pub fn start_listening(number: CrowNumber) { @listener = Listener { number, notes: notes_on(number) } }
+
+pub fn stop_listening() { @listener = none }
+
+pub fn notes_on(number: CrowNumber) -> Notes { shown_notes(number) else Notes {} }
 
 pub fn win_over(crow: Crow) -> Win? {
-  notes = try @saved.value.notes.get(crow.number)
+  notes = try shown_notes(crow.number)
   win_in(Notebook(crow.puzzle(), notes), notes.hints, par_for(crow.taste))
 }
 

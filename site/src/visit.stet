@@ -16,9 +16,7 @@ import ./wording
 const familiar_word_time = 110ms
 const new_word_time = 430ms
 
-// A speech is saved as it begins, so that it counts even if the page is closed halfway. Until it's
-// over, the visit shows `earlier_notes`, which don't give away how it ends.
-type Stage = composing | reciting(said: Int, earlier_notes: Notes) | answered(Entry)
+type Stage = composing | reciting(said: Int) | answered(Entry)
 
 pub helper visit(crow: Crow) {
   var stage = Stage.composing
@@ -36,12 +34,7 @@ pub helper visit(crow: Crow) {
   live highlight: Highlight? =
     @list.active.map(at => Highlight { letters: @typed, word: @suggestions[at] })
 
-  pub live notes: Notes = if @stage is :reciting(_, earlier) {
-    earlier
-  } else {
-    progress.notes_on(crow.number)
-  }
-
+  pub live notes: Notes = progress.notes_on(crow.number)
   pub live notebook = Notebook(@puzzle, @notes)
   live precedent = @notebook.precedent(@speech)
 
@@ -55,24 +48,24 @@ pub helper visit(crow: Crow) {
   live shown: Stage = if @win is some(win) { :answered(win.entry) } else { @stage }
 
   // The position of the word that the fox is saying.
-  pub live saying: Int? = if @stage is :reciting(said, _) { said } else { none }
+  pub live saying: Int? = if @stage is :reciting(said) { said } else { none }
 
   pub live mood: Mood = match @shown {
     :composing => :watching
-    :reciting(_, _) => :preening
+    :reciting(_) => :preening
     :answered(entry) => mood_after(entry.outcome)
   }
 
   // How many words she's basking in.
   pub live praise: Int = match @shown {
     :composing => 0
-    :reciting(said, _) => said
+    :reciting(said) => said
     :answered(entry) => if entry.outcome is :interrupted(_) { 0 } else { entry.heard() }
   }
 
   pub live narration: Text = match @shown {
     :composing => wording.prospect(@speech, @precedent, unknown_word(@typed, @tiles))
-    :reciting(_, _) => "She closes her eyes and preens…"
+    :reciting(_) => "She closes her eyes and preens…"
     :answered(entry) => wording.reaction(@puzzle, entry)
   }
 
@@ -142,15 +135,23 @@ pub helper visit(crow: Crow) {
   action recite(entry: Entry) {
     skip if running
 
-    (earlier_notes, familiar) = (@notes, @precedent.heard)
+    familiar = @precedent.heard
+    progress.start_listening(crow.number)
+    on_exit(() => progress.stop_listening())
     progress.record_speech(crow.number, entry.spoken())
     for said in 0..entry.spoken().size {
-      @stage = :reciting(said, earlier_notes)
+      @stage = :reciting(said)
       sound.play_word(said)
       await sleep(if said < familiar { familiar_word_time } else { new_word_time })
     }
 
     answer(entry)
+  }
+
+  // An action would otherwise outlive the visit, and she'd be listening with the fox gone.
+  task end_recital_on_leaving {
+    on_exit(() => recite.stop())
+    await until false
   }
 
   fn answer(entry: Entry) {
