@@ -184,3 +184,18 @@ test "a typed mark leaves nothing in the field, but a stray character stays and 
   expect draft(tab) == "O" and tab.value(field) == "Crow# "
   expect narration(tab) == "The fox has no tile for “Crow#”." and tab.count(css(".entry")) == 0
 }
+
+test "from the tile that she refused, Left and Right go to the gaps beside it" {
+  set_time_limit(2m)
+  (keys, edited) = each(
+    ("right", "O Crow honey is your voice"),
+    ("right right", "O Crow honey your is voice"),
+    ("left", "O Crow is honey your voice"),
+  )
+
+  tab = open_tab("/")
+  say(tab, "O Crow honey your voice")
+  for key in keys.words() { tab.press_in(field, key) }
+  tab.type(field, "is ")
+  expect draft(tab) == edited
+}
