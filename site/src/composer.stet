@@ -45,8 +45,8 @@ view WordField(game: visit) {
     if not game.typed.is_empty() { return }
     match event.key {
       "Backspace" => game.revise(it => it.erase())
-      "ArrowLeft" => game.revise(it => it.place_caret(it.caret - 1))
-      "ArrowRight" => game.revise(it => it.place_caret(it.caret + 1))
+      "ArrowLeft" => game.revise(it => it.step_left())
+      "ArrowRight" => game.revise(it => it.step_right())
       else => return
     }
   }

@@ -52,7 +52,9 @@ fn shown_notes(number: CrowNumber) -> Notes? {
   @saved.value.notes.get(number)
 }
 
-pub fn start_listening(number: CrowNumber) { @listener = Listener { number, notes: notes_on(number) } }
+pub fn start_listening(number: CrowNumber) {
+  @listener = Listener { number, notes: notes_on(number) }
+}
 
 pub fn stop_listening() { @listener = none }
 

@@ -62,6 +62,22 @@ pub fn Draft.place_caret(edit self, at: Int) {
   @is_replacing = false
 }
 
+// An arrow goes to the nearest gap on its side, whether it starts from a gap or from a tile that's
+// picked out.
+pub fn Draft.step_left(edit self) {
+  claim @tiles == old @tiles and not @is_replacing
+  claim @caret == if old @is_replacing { (old @opening()).size } else { max(old @caret - 1, 0) }
+
+  @place_caret(@caret - 1)
+}
+
+pub fn Draft.step_right(edit self) {
+  claim @tiles == old @tiles and not @is_replacing
+  claim @caret == min((old @opening()).size + 1, @tiles.size)
+
+  @place_caret(@caret + 1)
+}
+
 // Picks out a tile for the next word to replace.
 pub fn Draft.select(edit self, at: Int) {
   if not (0 <= at < @tiles.size) { return }
