@@ -61,6 +61,7 @@ grammar that the program can hold, and speeches of any length:
 | A word of the draft is marked as heard, or as refused, exactly if the notebook shows her taking it that way after the same opening. The words after a refused one are marked as wasted. | `Notebook.precedent`, `Precedent.mark` |
 | An opening that's marked as heard can still be finished, and one that's marked as refused can't. | `Notebook.precedent` |
 | The tiles to strike out are exactly those that she has refused where the next tile would land. None of them could lead to a compliment there. | `Notebook.refused_after`, `Draft.add` |
+| Left and Right go to the nearest gap on their side, from a gap or from the tile that she refused. They stop at the ends, and change no tile. | `Draft.step_left`, `Draft.step_right` |
 
 **Where the proofs stop.** They're about calls that return, and don't rule out a panic. They start
 from a grammar, and say nothing about whether it's the right one for a taste. They end at the values
@@ -93,7 +94,8 @@ These are **only tested**:
 - Nothing in a tab shows a speech's result while she's listening to it.
 - No move sets aside a save that can't be read without the notice.
 - Starting over erases only the game that the player was asked about.
-- Par, typing, the suggested openers, the diagram, and every edit of the draft but adding a word.
+- Par, typing, the suggested openers, the diagram, and every edit of the draft but adding a word and
+  the arrows.
 
 Tests play the sounds, but nothing checks how they sound. Par hasn't been tried on players.
 

@@ -75,7 +75,7 @@ pub fn Draft.step_right(edit self) {
   claim @tiles == old @tiles and not @is_replacing
   claim @caret == min((old @opening()).size + 1, @tiles.size)
 
-  @place_caret(@caret + 1)
+  @place_caret(if @is_replacing { @caret } else { @caret + 1 })
 }
 
 // Picks out a tile for the next word to replace.
