@@ -1,5 +1,5 @@
-import test_tabs { BrowserTab, css, open_tab }
-import ./playing { win_first_crow }
+import test_tabs { BrowserTab, css, open_tab, wait }
+import ./playing { say, win_first_crow }
 
 // Whether an arch starts over one word and comes down over the other.
 fn has_arch(tab: BrowserTab, opener: Str, closer: Str) -> Bool {
@@ -42,4 +42,25 @@ test "a bracket is lowered only by those inside it" {
   ]
 
   expect spans.map(span => row_of(span, spans)) == [0, 0, 0, 1]
+}
+
+const more = "There’s more of the diagram. Scroll it sideways to see the rest."
+
+const eighth_win = "O elegant Crow Princess truly your voice which kings whom poets covet envy "
+  + "is sweeter than starlight yet darker than honey amen"
+
+fn is_in_view(tab: BrowserTab, target: Str) -> Bool {
+  frame = tab.bounding_box(css(".diagram"))
+  tab.bounding_boxes(target)
+    .all(box => frame.x <= box.x and box.x + box.width <= frame.x + frame.width)
+}
+
+test "on a phone, the page says that there's more of the diagram" with test_tabs {
+  tab = open_tab("/?crow=8")
+  tab.resize(390, 800)
+  say(tab, eighth_win)
+  wait(2s)
+  expect tab.count(css(".diagram .word")) == 22
+  expect not is_in_view(tab, css(".diagram .word", text: "amen")) and tab.is_visible(more)
+  expect not tab.overflows_horizontally(css("html"))
 }
