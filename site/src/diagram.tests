@@ -1,5 +1,5 @@
 import test_tabs { BrowserTab, css, open_tab, wait }
-import ./playing { say, win_first_crow }
+import ./playing { first_win, say, win_first_crow }
 
 // Whether an arch starts over one word and comes down over the other.
 fn has_arch(tab: BrowserTab, opener: Str, closer: Str) -> Bool {
@@ -63,4 +63,66 @@ test "on a phone, the page says that there's more of the diagram" with test_tabs
   expect tab.count(css(".diagram .word")) == 22
   expect not is_in_view(tab, css(".diagram .word", text: "amen")) and tab.is_visible(more)
   expect not tab.overflows_horizontally(css("html"))
+}
+
+// Less than a pixel doesn't count, since a browser scrolls by whole ones.
+fn is_cut_off(tab: BrowserTab) -> Bool {
+  tab.bounding_box(css(".diagram svg")).width >= tab.bounding_box(css(".diagram")).width + 1.0
+}
+
+test "at any width, the page says that there's more exactly if there is" with test_tabs {
+  set_time_limit(2m)
+  (number, speech) = each((1, first_win), (8, eighth_win))
+  tab = open_tab("/?crow={number}")
+  say(tab, speech)
+  wait(2s)
+  expect not is_cut_off(tab) and not tab.is_visible(more)
+  for width in [320, 390, 560, 640, 700, 844, 992, 1000, 1100, 1920, 390, 1280] {
+    tab.resize(width, 800)
+    wait(100ms)
+    expect tab.is_visible(more) == is_cut_off(tab)
+    expect not tab.overflows_horizontally(css("html"))
+  }
+}
+
+// Tests can't read styles, so this is from diagram.css. It's the size of a bracket's label.
+const smallest_font = 14.0
+
+test "on a phone, held either way, no word of the diagram is under 14 pixels" with test_tabs {
+  tab = open_tab("/?crow=8")
+  say(tab, eighth_win)
+  view_box = tab.attribute(css(".diagram svg"), "viewBox") else panic("it has a viewBox")
+  drawn_width = view_box.words().list()[2].to_float() else panic("it has a width")
+  for (width, height) in [(320, 560), (390, 844), (844, 390), (956, 440)] {
+    tab.resize(width, height)
+    expect smallest_font * tab.bounding_box(css(".diagram svg")).width / drawn_width >= 14.0
+  }
+}
+
+test "both ends of the diagram can be reached by touch and by keyboard" with test_tabs {
+  set_time_limit(2m)
+  is_touch = each(true, false)
+  tab = open_tab("/?crow=8")
+  tab.resize(390, 1200)
+  say(tab, eighth_win)
+  wait(2s)
+  tab.focus("Next crow")
+  tab.press("tab")
+  expect tab.is_focused(css(".diagram"))
+  for (word, key, from, to) in [("amen", "right", 330.0, 10.0), ("O", "left", 10.0, 330.0)] {
+    target = css(".diagram .word", text: word)
+    expect not is_in_view(tab, target)
+    for _ in 0..40 {
+      if is_in_view(tab, target) { break }
+      if is_touch {
+        tab.finger_down(css(".diagram"), from, 30.0)
+        tab.finger_move(css(".diagram"), to, 30.0)
+        tab.finger_up()
+      } else {
+        tab.press(key)
+      }
+    }
+
+    expect is_in_view(tab, target)
+  }
 }
