@@ -28,6 +28,8 @@ It's a web page written in Stet, whose pages are experimental. It has only been 
 - A win earns three wedges with no hints and no more speeches than par, two with no hints, and
   otherwise one. A repeated speech isn't counted again. A win also shows her rules, and draws how
   your speech nests if it has at most 250 words.
+- On a phone, the diagram's words are at least 14 pixels. At any width, if it doesn't all fit, the
+  page says so, and it scrolls sideways by touch or with the arrow keys.
 - Par is a rule of thumb: four speeches, and four more for each quirk, even one that can be dodged.
 - Eight resident crows bring in the habits a few at a time. Wild crows mix them, and there's one for
   each day. The address names the crow, as in `?crow=4242`, so you can send one to a friend.
@@ -112,5 +114,6 @@ A crow's number decides her taste and her required words, and saved speeches are
 change to the rules' order or to the random draws changes people's puzzles. crows.tests fails if so.
 
 It uses Stet's look, icons, dialog, combobox, toasts, tooltips and extra/sortable. It leaves out
-extra/data_table, since the notebook is a list of sentences with nothing to sort or filter, and
-shortcuts, since its few keys belong to one field.
+extra/data_table, since the notebook is a list of sentences with nothing to sort or filter;
+shortcuts, since its few keys belong to one field; and extra/zoomable, since it would open with the
+whole diagram shrunk to fit.

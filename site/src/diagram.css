@@ -3,9 +3,14 @@
 /* A long speech shrinks only while it's legible, and after that it scrolls. */
 svg {
   display: block;
-  width: clamp(var(--width) * 0.66, 100%, var(--width) * 1.2);
+  width: clamp(var(--width) * var(--least-scale, 0.66), 100%, var(--width) * 1.2);
   max-width: none;
   margin: auto;
+}
+
+/* On a phone, held either way, it doesn't shrink at all, so its smallest words are 14 pixels. */
+@media (width <= 62rem) {
+  svg { --least-scale: 1; }
 }
 
 text { text-anchor: middle; }

@@ -1,5 +1,6 @@
 // A winning speech, with an arch over each pair of words that answer each other, and a bracket
 // under each of its main parts.
+import browser
 import ./rules/grammar { Phrase }
 import ./rules/outline { Outline, Span }
 import ./rules/words { Word, write }
@@ -48,6 +49,12 @@ fn row_of(span: Span, spans: [Span]) -> Int {
 fn arch_height(width: F64) -> F64 { 3.6 * width.sqrt() }
 
 pub view Diagram(speech: [Word], outline: Outline) {
+  var is_cut_off = false
+
+  fn watch_size(frame: HTMLElement) {
+    ResizeObserver(_ => @is_cut_off = frame.scroll_width > frame.client_width).observe(frame)
+  }
+
   slots = slots_for(speech)
   spans = outline.spans.filter(span => label_of(span.phrase) is not none)
   width = (slots.last()?.right else 0.0) + word_gap
@@ -56,7 +63,16 @@ pub view Diagram(speech: [Word], outline: Outline) {
   above = (heights.max() else 0.0) + 6.0
   below = 52.0 + bracket_height * F64(spans.map(span => row_of(span, spans)).max() else 0)
 
-  <figure class="diagram" tabindex="0" style.--width="{width}px">
+  if @is_cut_off {
+    <p class="muted">"There’s more of the diagram. Scroll it sideways to see the rest."</p>
+  }
+  <figure
+    class="diagram"
+    key={write(speech)}
+    tabindex="0"
+    style.--width="{width}px"
+    on.mount={watch_size(element)}
+  >
     <svg
       viewBox="0 {-above} {width} {above + below}"
       role="img"

@@ -65,9 +65,8 @@ test "on a phone, the page says that there's more of the diagram" with test_tabs
   expect not tab.overflows_horizontally(css("html"))
 }
 
-// Less than a pixel doesn't count, since a browser scrolls by whole ones.
 fn is_cut_off(tab: BrowserTab) -> Bool {
-  tab.bounding_box(css(".diagram svg")).width >= tab.bounding_box(css(".diagram")).width + 1.0
+  tab.bounding_box(css(".diagram svg")).width > tab.bounding_box(css(".diagram")).width
 }
 
 test "at any width, the page says that there's more exactly if there is" with test_tabs {
