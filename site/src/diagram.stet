@@ -51,6 +51,7 @@ fn arch_height(width: F64) -> F64 { 3.6 * width.sqrt() }
 pub view Diagram(speech: [Word], outline: Outline) {
   var is_cut_off = false
 
+  // This hears only of the frame's size, so the frame has a key, and a new speech gets a new one.
   fn watch_size(frame: HTMLElement) {
     ResizeObserver(_ => @is_cut_off = frame.scroll_width > frame.client_width).observe(frame)
   }
@@ -60,7 +61,7 @@ pub view Diagram(speech: [Word], outline: Outline) {
   width = (slots.last()?.right else 0.0) + word_gap
   heights =
     outline.ties.map(tie => arch_height(slots[tie.closer].middle() - slots[tie.opener].middle()))
-  above = (heights.max() else 0.0) + 6.0
+  above = (heights.max() else 0.0).ceil() + 6.0
   below = 52.0 + bracket_height * F64(spans.map(span => row_of(span, spans)).max() else 0)
 
   if @is_cut_off {

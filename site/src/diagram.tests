@@ -91,10 +91,12 @@ test "on a phone, held either way, no word of the diagram is under 14 pixels" wi
   tab = open_tab("/?crow=8")
   say(tab, eighth_win)
   view_box = tab.attribute(css(".diagram svg"), "viewBox") else panic("it has a viewBox")
-  drawn_width = view_box.words().list()[2].to_float() else panic("it has a width")
+  [_, _, drawn_width, drawn_height] =
+    view_box.words().list().filter_map(it => it.to_float()) else panic("a viewBox has four numbers")
   for (width, height) in [(320, 560), (390, 844), (844, 390), (956, 440)] {
     tab.resize(width, height)
-    expect smallest_font * tab.bounding_box(css(".diagram svg")).width / drawn_width >= 14.0
+    box = tab.bounding_box(css(".diagram svg"))
+    expect smallest_font * min(box.width / drawn_width, box.height / drawn_height) >= 14.0
   }
 }
 
