@@ -38,7 +38,8 @@ It's a web page written in Stet, whose pages are experimental. It has only been 
 - If the saved games can't be read, a notice says so until it's dismissed or the page is left, and
   play goes on. The next save moves their text to "flatter-a-crow.unread", or ".unread.2" and so on.
   The first version's save gets the notice only while it's the one in use, and its text stays where
-  it is. An unreadable draft gets none.
+  it is. An unreadable draft gets none, and nor does a readable save with fields that this version
+  doesn't know. The next save drops those, and keeps the old text in "flatter-a-crow.replaced".
 - Saving has a limit: if two tabs save within a few milliseconds, one change may be lost, even a
   winning speech, or a hint may be charged to a win that came just before it.
 
@@ -63,7 +64,7 @@ grammar that the program can hold, and speeches of any length:
 | A word of the draft is marked as heard, or as refused, exactly if the notebook shows her taking it that way after the same opening. The words after a refused one are marked as wasted. | `Notebook.precedent`, `Precedent.mark` |
 | An opening that's marked as heard can still be finished, and one that's marked as refused can't. | `Notebook.precedent` |
 | The tiles to strike out are exactly those that she has refused where the next tile would land. None of them could lead to a compliment there. | `Notebook.refused_after`, `Draft.add` |
-| Left and Right go to the nearest gap on their side, from a gap or from the tile that she refused. They stop at the ends, and change no tile. | `Draft.step_left`, `Draft.step_right` |
+| Left and Right go to the nearest gap on their side, from a gap or from a tile that's picked out. They stop at the ends, and change no tile. Picking out the refused tile is only tested. | `Draft.step_left`, `Draft.step_right` |
 
 **Where the proofs stop.** They're about calls that return, and don't rule out a panic. They start
 from a grammar, and say nothing about whether it's the right one for a taste. They end at the values
@@ -99,7 +100,9 @@ These are **only tested**:
 - Par, typing, the suggested openers, the diagram, and every edit of the draft but adding a word and
   the arrows.
 
-Tests play the sounds, but nothing checks how they sound. Par hasn't been tried on players.
+Tests play the sounds, but nothing checks how they sound. Nor can they read styles, so they take the
+diagram's font size on trust, and can't tell that only one suggestion looks highlighted. Par hasn't
+been tried on players.
 
 ## The code
 
