@@ -3,7 +3,7 @@
 A word puzzle. You're the fox, the crow has the cheese, and she has a secret grammar of praise.
 String word tiles together and she preens, until the first word that can't belong to a compliment.
 Work out her rules from where she stops you. Then make a speech that has her three favorite words,
-and she'll open her beak.
+and she'll open her beak. Then a magpie dares you to show that you really know them.
 
 It's a web page written in Stet, whose pages are experimental. It has only been tried in Chromium.
 
@@ -26,22 +26,42 @@ It's a web page written in Stet, whose pages are experimental. It has only been 
   she answers. Editing the speech or going to another crow ends it early.
 - The notebook keeps every speech and her answer. Click one to go on from the words that she liked.
 - A win earns three wedges with no hints and no more speeches than par, two with no hints, and
-  otherwise one. A repeated speech isn't counted again. A win also shows her rules, and draws how
-  your speech nests if it has at most 250 words.
+  otherwise one. A repeated speech isn't counted again. A win also draws how your speech nests, if
+  it has at most 250 words. Her rules stay hidden until the magpie's dare is over.
 - On a phone, the diagram's words are at least 14 pixels. At any width, if it doesn't all fit, the
   page says so, and it scrolls sideways by touch or with the arrow keys.
 - Par is a rule of thumb: four speeches, and four more for each quirk, even one that can be dodged.
 - Eight resident crows bring in the habits a few at a time. Wild crows mix them, and there's one for
   each day. The address names the crow, as in `?crow=4242`, so you can send one to a friend.
-- Notebooks and hints are saved in the browser, and outlast its being killed. Each crow's draft is
-  saved too, though a kill may undo its last edits. If two tabs edit one, the later edit is kept.
+- Notebooks, hints and dares are saved in the browser, and outlast its being killed. Each crow's draft
+  is saved too, though a kill may undo its last edits. If two tabs edit one, the later edit is kept.
 - If the saved games can't be read, a notice says so until it's dismissed or the page is left, and
   play goes on. The next save moves their text to "flatter-a-crow.unread", or ".unread.2" and so on.
   The first version's save gets the notice only while it's the one in use, and its text stays where
   it is. An unreadable draft gets none, and nor does a readable save with fields that this version
   doesn't know. The next save drops those, and keeps the old text in "flatter-a-crow.replaced".
 - Saving has a limit: if two tabs save within a few milliseconds, one change may be lost, even a
-  winning speech, or a hint may be charged to a win that came just before it.
+  winning speech or a call.
+
+## The magpie's dare
+
+- After a win, the magpie dares you to foretell how the crow will take seven speeches. You can accept,
+  come back later, or ask to see her rules. Asking gives up the dare, so you have to confirm it.
+- Except while a dare is under way, you can go on speaking to a crow that you've won. Your wedges, the
+  count against par and the diagram stay those of the first win. The wren's hints stay readable, but
+  she tells no more.
+- For each speech, you call the word at which the crow will cut in, or that she'll wait for more, or
+  that it's a whole compliment. The required words don't matter. A call counts once it's confirmed,
+  but that tab shows no result until she answers. You get one call at each speech, in whichever tab.
+- The speeches so far stay readable, with your calls and her answers, but don't enter the notebook.
+  Giving up, which you can do until the seventh call is confirmed, takes them away with the dare.
+- The seven are drawn at random when you accept. They're all different, use only her tiles, have at
+  most 24 words, and get each of the three answers. A *mixture* is any combination of the game's
+  habits that gives her tiles. Some mixture would listen to the end of each speech, and every mixture
+  but hers would answer at least one differently.
+- None of the seven is in the notebook, or begins with an opening that you've seen her refuse.
+- Her seventh answer brings your score and her rules. All seven right earns a feather, unless you
+  asked the wren. Starting a crow over erases her dare and her feather too.
 
 ## The rules that it keeps
 
