@@ -1,5 +1,6 @@
 import random { Rng }
 import ./deriving { derive }
+import ./every_taste { tastes_with }
 import ./listening { judge }
 import ./plain_crow { plain_verdict }
 import ./words
@@ -172,31 +173,6 @@ test "she agrees with the plain crow on every word that could come next" (taste:
     allowed = longer.filter(it => plain_verdict(taste, it) is not :interrupted(_))
     speech = rng.choice(allowed) else break
   }
-}
-
-fn tastes_with(greeting: Greeting, comparisons: Comparisons) -> List<Taste> {
-  ways_with_titles = [Titles.unlimited, :two_each, :one_for_two]
-    + Pairing.all.map(pairing => Titles.one_each(pairing))
-  var optional_pairings: List<Pairing?> = [none]
-  for pairing in Pairing.all { optional_pairings.push(pairing) }
-
-  var tastes = List<Taste>()
-  for titles in ways_with_titles {
-    for treasures in Pairing.all {
-      for asides in optional_pairings {
-        tastes += optional_pairings.map(oaths => Taste {
-          greeting,
-          titles,
-          comparisons,
-          treasures,
-          asides,
-          oaths,
-        })
-      }
-    }
-  }
-
-  tastes
 }
 
 // The speech as it is, and with one word dropped, doubled, or changed for one of its kind.
