@@ -1,0 +1,84 @@
+// The seven speeches of the magpie's dare. proposing.stet searches for them, and this has the last
+// word on whether they're fair.
+import random { Rng }
+import ./grammar { Grammar }
+import ./listening { Verdict, judge }
+import ./mixtures { have_same_tiles, mixtures_like }
+import ./notebook { Notebook }
+import ./proposing { Proposal, Search }
+import ./taste { Taste }
+import ./words { Word }
+
+pub const dare_size = 7
+pub const longest_posed = 24
+
+const most_attempts = 200
+
+pub fn pose(taste: Taste, notebook: Notebook, edit rng: Rng) -> List<List<Word>> {
+  claim result.size == 7 and every later in 0..result.size {
+    every earlier in 0..later { result[earlier] != result[later] }
+  }
+
+  claim every speech in result { speech.size <= 24 }
+
+  // Each of the three answers occurs.
+  claim any speech in result { judge(taste.grammar(), speech) is :interrupted(_) }
+  claim any speech in result { judge(taste.grammar(), speech) is :unfinished }
+  claim any speech in result { judge(taste.grammar(), speech) is :complete }
+
+  // None is gibberish.
+  claim every speech in result {
+    any other: Taste {
+      have_same_tiles(taste, other) and other.grammar().can_finish(speech)
+    }
+  }
+
+  claim pins_down(result, taste)
+
+  search = Search(taste, notebook)
+  for _ in 0..most_attempts {
+    var proposals = search.propose(edit rng) else continue
+    rng.shuffle(edit proposals)
+    if is_fair(taste, proposals) { return proposals.map(it => it.speech) }
+  }
+
+  panic("the magpie found no fair dare")
+}
+
+// Whether every other mixture would answer at least one of these speeches differently.
+pub spec fn pins_down(speeches: [List<Word>], taste: Taste) -> Bool {
+  every other: Taste {
+    if other != taste and have_same_tiles(taste, other) {
+      any speech in speeches {
+        judge(other.grammar(), speech) != judge(taste.grammar(), speech)
+      }
+    }
+  }
+}
+
+fn is_fair(taste: Taste, proposals: [Proposal]) -> Bool {
+  grammar = taste.grammar()
+  mixtures = mixtures_like(taste)
+  speeches = proposals.map(it => it.speech)
+  answers = speeches.map(speech => judge(grammar, speech))
+  speeches.size == dare_size
+    and Set.of(speeches).size == dare_size
+    and speeches.all(speech => speech.size <= longest_posed)
+    and answers.any(answer => answer is :interrupted(_))
+    and answers.has(:unfinished)
+    and answers.has(:complete)
+    and proposals.all(it => mixtures.has(it.listener) and hears_out(it.listener, it.speech))
+    and mixtures.all(other => other == taste or not gives(other.grammar(), speeches, answers))
+}
+
+fn hears_out(taste: Taste, speech: [Word]) -> Bool {
+  judge(taste.grammar(), speech) is not :interrupted(_)
+}
+
+fn gives(grammar: Grammar, speeches: [List<Word>], answers: [Verdict]) -> Bool {
+  for at, speech in speeches {
+    if judge(grammar, speech) != answers[at] { return false }
+  }
+
+  true
+}

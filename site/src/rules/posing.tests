@@ -1,0 +1,109 @@
+import ./crows { Crow }
+import ./every_taste { all_tastes }
+import ./notebook { Notes }
+import ./plain_crow { plain_verdict }
+import ./puzzle { Puzzle }
+import ./taste { Comparisons, Pairing }
+import ./words { write }
+
+fn notebook_for(taste: Taste, speeches: [List<Word>]) -> Notebook {
+  var rng = random.new(1)
+  puzzle = Puzzle.draw(taste.grammar(), [:boast, :charm, :treasure], edit rng) else panic("unlucky")
+  Notebook(puzzle, Notes { speeches })
+}
+
+fn posed(taste: Taste, notebook: Notebook, seed: Int) -> List<List<Word>> {
+  var rng = random.new(seed)
+  pose(taste, notebook, edit rng)
+}
+
+// How the speeches break the dare's rules, apart from being fresh. This goes by the plain crow.
+fn faults(taste: Taste, notebook: Notebook, speeches: [List<Word>]) -> List<Text> {
+  var found = List<Text>()
+  (tiles, mixtures) = (notebook.puzzle.tiles(), mixtures_like(taste))
+  if speeches.size != 7 or Set.of(speeches).size != 7 { found.push("not seven") }
+  for speech in speeches {
+    if speech.size > 24 { found.push("too long: {write(speech)}") }
+    if not speech.all(word => tiles.has(word)) { found.push("no such tile: {write(speech)}") }
+    if mixtures.all(other => plain_verdict(other, speech) is :interrupted(_)) {
+      found.push("gibberish: {write(speech)}")
+    }
+  }
+
+  answers = speeches.map(speech => plain_verdict(taste, speech))
+  if not answers.any(answer => answer is :interrupted(_)) { found.push("none is cut off") }
+  if not answers.has(:unfinished) { found.push("none is unfinished") }
+  if not answers.has(:complete) { found.push("none is whole") }
+
+  perfect = mixtures.filter(other => speeches.map(it => plain_verdict(other, it)) == answers)
+  if perfect != [taste] { found.push("{perfect.size} mixtures get all seven") }
+  found
+}
+
+// The speeches that are in the notebook, or begin with an opening that she refused.
+fn stale(notebook: Notebook, speeches: [List<Word>]) -> List<Text> {
+  speeches.filter(speech => notebook.has_answer_to(speech)).map(speech => write(speech))
+}
+
+test "every resident's dare is fair" {
+  taste = Crow.numbered(each(1..=8)).taste
+  notebook = notebook_for(taste, [])
+  expect faults(taste, notebook, posed(taste, notebook, each(1..=3))) == []
+}
+
+test "dares are fair across the mixtures, and where each of four habits needs a speech cut off" {
+  set_time_limit(4m)
+  hardest = [Pairing.natural, :unnatural, :shifted_once].flat_map(
+    pairing => Comparisons.all.map(comparisons => Taste {
+      titles: :one_each(pairing),
+      comparisons,
+      treasures: pairing,
+      asides: pairing,
+      oaths: pairing,
+    })
+  )
+
+  for seed, taste in all_tastes().chunks(97).map(chunk => chunk[0]) + hardest {
+    notebook = notebook_for(taste, [])
+    expect (taste, faults(taste, notebook, posed(taste, notebook, seed))) == (taste, [])
+  }
+}
+
+test "each answer comes at each place" {
+  set_time_limit(2m)
+  taste = Crow.numbered(1).taste
+  notebook = notebook_for(taste, [])
+  var seen = Set<(Int, Verdict)>()
+  for seed in 0..40 {
+    for at, speech in posed(taste, notebook, seed) {
+      answer = plain_verdict(taste, speech)
+      seen.add((at, if answer is :interrupted(_) { :interrupted(0) } else { answer }))
+    }
+  }
+
+  expect seen.size == 7 * 3
+}
+
+test "a fox who has tried the speeches of many dares still gets fresh ones" {
+  set_time_limit(3m)
+  taste = Crow.numbered(each(1, 2, 5, 7)).taste
+  var tried = List<List<Word>>()
+  for _ in 0..25 {
+    // The seed stays the same, so only the notebook can turn the magpie aside.
+    notebook = notebook_for(taste, tried)
+    speeches = posed(taste, notebook, 1)
+    expect faults(taste, notebook, speeches) == [] and stale(notebook, speeches) == []
+    tried += speeches
+  }
+}
+
+test "the check turns down speeches that leave another mixture standing" {
+  taste = Crow.numbered(1).taste
+  texts = ["O", "O Crow", "O elegant", "O dazzling", "O peerless", "your", "O Crow Duchess"]
+  proposals = texts.map(text => {
+    speech = words.parse(text) else panic("a typo")
+    Proposal { speech, answer: plain_verdict(taste, speech), listener: Taste {} }
+  })
+
+  expect not is_fair(taste, proposals)
+}
