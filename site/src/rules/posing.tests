@@ -4,7 +4,7 @@ import ./notebook { Notes }
 import ./plain_crow { plain_verdict }
 import ./puzzle { Puzzle }
 import ./taste { Comparisons, Pairing }
-import ./words { write }
+import ./words { Kind, write }
 
 fn notebook_for(taste: Taste, speeches: [List<Word>]) -> Notebook {
   var rng = random.new(1)
@@ -95,6 +95,62 @@ test "a fox who has tried the speeches of many dares still gets fresh ones" {
     expect faults(taste, notebook, speeches) == [] and stale(notebook, speeches) == []
     tried += speeches
   }
+}
+
+// Every opening of up to 24 words that she refuses at a treasure that some mixture would take, if
+// her greeting comes last. The shortest come first.
+fn wrong_treasures(taste: Taste) -> List<List<Word>> {
+  var found = List<List<Word>>(), openings: List<List<Word>> = [[]]
+  for _ in 0..24 {
+    longer = openings.flat_map(it => Word.all.filter(word => word != :o).map(word => it + [word]))
+    openings = longer.filter(it => plain_verdict(taste, it) is not :interrupted(_))
+    found += longer.filter(
+      it => plain_verdict(taste, it) is :interrupted(_)
+        and plain_verdict(Taste { ..taste, treasures: :free }, it) is not :interrupted(_)
+    )
+  }
+
+  found
+}
+
+test "the magpie finds the one wrong treasure that the fox hasn't tried" {
+  set_time_limit(3m)
+  comparisons = each(Comparisons.doubled, :paired, :listed)
+  taste = Taste { greeting: :last, titles: :two_each, comparisons, treasures: :unnatural }
+  var tried = wrong_treasures(taste)
+  untried = tried.remove(each(0, tried.size / 2, tried.size - 1))
+  notebook = notebook_for(taste, tried)
+  speeches = posed(taste, notebook, 1)
+  expect faults(taste, notebook, speeches) == [] and stale(notebook, speeches) == []
+  expect speeches.any(speech => speech.size >= untried.size and speech[..untried.size] == untried)
+}
+
+test "if he has tried every wrong treasure, she's still pinned down, and one opening comes again" {
+  set_time_limit(3m)
+  (treasures, count) = each((Pairing.unnatural, 441), (Pairing.shifted_once, 612))
+  taste = Taste { greeting: :last, titles: :two_each, comparisons: :doubled, treasures }
+  tried = wrong_treasures(taste)
+  expect tried.size == count
+  notebook = notebook_for(taste, tried)
+  speeches = posed(taste, notebook, each(1..=4))
+  expect faults(taste, notebook, speeches) == [] and stale(notebook, speeches).size == 1
+  expect not speeches.any(speech => tried.has(speech))
+}
+
+test "a fox who has made every mistake in a short greeting still gets fresh speeches" {
+  set_time_limit(3m)
+  taste = Crow.numbered(3).taste
+  choices = [Word.crow, :your] + Kind.boast.words() + Kind.title.words()
+  var tried = List<List<Word>>(), openings: List<List<Word>> = [[:o]]
+  for _ in 0..6 {
+    longer = openings.flat_map(it => choices.map(word => it + [word]))
+    openings = longer.filter(it => plain_verdict(taste, it) is not :interrupted(_))
+    tried += longer
+  }
+
+  notebook = notebook_for(taste, tried)
+  speeches = posed(taste, notebook, each(1..=3))
+  expect faults(taste, notebook, speeches) == [] and stale(notebook, speeches) == []
 }
 
 test "the check turns down speeches that leave another mixture standing" {

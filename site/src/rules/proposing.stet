@@ -2,17 +2,18 @@
 // mixtures that are one habit away from hers. None of this is proved, since posing.stet checks it.
 import random { Rng }
 import ./deriving { derive }
-import ./grammar { Grammar }
+import ./grammar { Grammar, Symbol }
 import ./listening { Verdict, judge }
 import ./mixtures { habits_apart, mixtures_like }
 import ./notebook { Notebook }
 import ./posing { dare_size, longest_posed }
 import ./taste { Taste }
-import ./words { Word }
+import ./words { Kind, Word }
 
 // Each place goes to the most telling of a few speeches, so that seven are enough.
 const shortlist_size = 3
 const most_drafts = 1000
+const most_steps = 100_000
 
 // `answer` is the crow's, and `listener` is a mixture that would listen to the end.
 pub data Proposal { speech: List<Word>, answer: Verdict, listener: Taste }
@@ -46,13 +47,11 @@ pub fn Search.propose(self, edit rng: Rng) -> List<Proposal>? {
     // Some rivals can be ruled out only by speeches that she cuts off, so the others come first.
     missing = [Reply.approving, :waiting, :cutting_in]
       .first_where(reply => not chosen.any(it => reply_in(it.answer) == reply))
-    var shortlist = List<Proposal>()
-    for _ in 0..shortlist_size {
-      shortlist.push(if missing is none | some(:cutting_in) and rng.choice(standing) is some(rival) {
-        try @dispute([rival], Reply.all, edit rng)
-      } else {
-        try @dispute(@rivals, [missing else try rng.choice(Reply.all)], edit rng)
-      })
+    shortlist = if missing is none | some(:cutting_in) and rng.choice(standing) is some(rival) {
+      @rule_out(rival, edit rng)
+    } else {
+      reply = missing else try rng.choice(Reply.all)
+      @disputes(@rivals, it => reply_in(it.answer) == reply and @is_fresh(it), edit rng)
     }
 
     best = try shortlist.min_by(it => standing.count(rival => rival.agrees_on(it)))
@@ -67,15 +66,61 @@ fn Mixture.agrees_on(self, proposal: Proposal) -> Bool {
   judge(@grammar, proposal.speech) == proposal.answer
 }
 
-// A fresh speech that gets one of these replies from her, and another answer from one of these
-// rivals.
-fn Search.dispute(self, rivals: [Mixture], replies: [Reply], edit rng: Rng) -> Proposal? {
+// A notebook can hold every opening that rules a rival out. One of them then has to come again,
+// since otherwise a fox who went by that rival would get all seven.
+fn Search.rule_out(self, rival: Mixture, edit rng: Rng) -> List<Proposal> {
+  fresh = @disputes([rival], it => @is_fresh(it), edit rng)
+  if not fresh.is_empty() { return fresh }
+  if @untried_treasure(rival) is some(proposal) { return [proposal] }
+  @disputes([rival], it => not @spoken.has(it.speech), edit rng)
+}
+
+// A few random speeches, each of which she and one of these rivals would answer differently.
+fn Search.disputes(
+  self,
+  rivals: [Mixture],
+  is_wanted: fn(Proposal) -> Bool,
+  edit rng: Rng,
+) -> List<Proposal> {
+  var found = List<Proposal>()
   for _ in 0..most_drafts {
     rival = rivals[rng.below(rivals.size)]
     speech = draft(if rng.chance(0.5) { @hers.grammar } else { rival.grammar }, edit rng)
       else continue
     proposal = @disputed_by(rival, speech) else continue
-    if replies.has(reply_in(proposal.answer)) and @is_fresh(proposal) { return proposal }
+    if is_wanted(proposal) { found.push(proposal) }
+    if found.size == shortlist_size { break }
+  }
+
+  found
+}
+
+// If her greeting comes last, there may be just a few hundred ways to reach a wrong treasure, and
+// chance won't find the last few. So this goes through her remarks in order, from the shortest.
+fn Search.untried_treasure(self, rival: Mixture) -> Proposal? {
+  var pending = Deque<(List<Word>, List<Symbol>)>()
+  pending.push_back(([], [:phrase(:vow)]))
+  for _ in 0..most_steps {
+    (said, owed) = try pending.pop_front()
+    if owed.is_empty() or said.size >= longest_posed { continue }
+    rest = owed[1..]
+    match owed[0] {
+      :one_of(choice) => {
+        for word in choice { pending.push_back((said + [word], rest)) }
+        if choice[0].kind != :treasure { continue }
+        for word in Kind.treasure.words() {
+          if choice.has(word) or @spoken.has(said + [word]) { continue }
+          if @disputed_by(rival, said + [word]) is some(proposal) { return proposal }
+        }
+      }
+      :phrase(phrase) => for rule in @hers.grammar.rules {
+        if rule.phrase == phrase { pending.push_back((said, rule.body + rest)) }
+      }
+      :maybe(phrase) => {
+        pending.push_back((said, rest))
+        pending.push_back((said, [Symbol.phrase(phrase)] + rest))
+      }
+    }
   }
 
   none
