@@ -62,7 +62,7 @@ pub view Courtship(crow: Crow) {
           solution={@game.puzzle.solution}
           hints={@game.notes.hints}
           can_ask={@game.saying is none}
-          on.ask={progress.record_hint(crow.number)}
+          on.ask={progress.record_hint(crow)}
         />
       }
     </aside>

@@ -1,5 +1,6 @@
 import test_tabs { css, open_tab }
-import ./playing { picture, say }
+import ./playing { first_win, picture, say, spoken, store_notes }
+import ./rules/notebook { Notes }
 
 with test_tabs
 
@@ -28,4 +29,11 @@ test "no hint can be bought in the middle of a speech" {
   expect tab.is_enabled("Ask for a hint")
   tab.click("Speak")
   expect tab.is_disabled("Ask for a hint")
+}
+
+test "a tab that hasn't heard of the win can't buy a hint that would cost it wedges" {
+  tab = open_tab("/")
+  store_notes(tab, 1, Notes { speeches: [spoken(first_win)] }, is_heard: false)
+  tab.click("Ask for a hint")
+  expect tab.name_of(css(".wedges")) == "3 of 3 wedges" and tab.count(css(".told p")) == 0
 }

@@ -3,6 +3,7 @@ import json { Json }
 import storage
 import widgets/toasts
 import ./rules/crows { Crow, CrowNumber }
+import ./rules/moves
 import ./rules/notebook { Notebook, Notes }
 import ./rules/score { Win, par_for, win_in }
 import ./rules/words { Word }
@@ -34,7 +35,8 @@ fn say_save_is_unreadable() {
 
 // Saving sets aside any text that can't be read. A tab that was frozen may not have heard of that
 // text yet, and the task would never see it, so this looks first.
-fn save(change: pure fn(edit Progress)) {
+// It passes on whether the change was made.
+fn save(change: pure fn(edit Progress) -> Bool) -> Bool {
   has_said_so = @is_unreadable
   @saved.read_again()
   if @is_unreadable and not has_said_so { say_save_is_unreadable() }
@@ -65,15 +67,18 @@ pub fn win_over(crow: Crow) -> Win? {
   win_in(Notebook(crow.puzzle(), notes), notes.hints, par_for(crow.taste))
 }
 
-pub fn record_speech(number: CrowNumber, speech: [Word]) {
-  save(it => it.notes.get_or_insert(number, Notes {}).record(speech))
+// Returns false if the newest notes don't allow the move.
+fn make_move(crow: Crow, move: moves.Move) -> Bool {
+  puzzle = crow.puzzle()
+  save(
+    it => moves.play(puzzle, crow.taste, edit it.notes.get_or_insert(crow.number, Notes {}), move)
+  )
 }
 
-pub fn record_hint(number: CrowNumber) {
-  save(it => it.notes.get_or_insert(number, Notes {}).hints += 1)
-}
+pub fn record_speech(crow: Crow, speech: [Word]) -> Bool { make_move(crow, :speech(speech)) }
+pub fn record_hint(crow: Crow) { _ = make_move(crow, :hint) }
 
-pub fn forget(number: CrowNumber) { save(it => _ = it.notes.swap_remove(number)) }
+pub fn forget(number: CrowNumber) { _ = save(it => it.notes.swap_remove(number) is not none) }
 
 // The tiles and the letters that the fox last had in front of him.
 pub data SavedDraft { words: List<Word> = [], typed: Text = "" }

@@ -138,7 +138,7 @@ pub helper visit(crow: Crow) {
     familiar = @precedent.heard
     progress.start_listening(crow.number)
     on_exit(() => progress.stop_listening())
-    progress.record_speech(crow.number, entry.spoken())
+    if not progress.record_speech(crow, entry.spoken()) { return }
     for said in 0..entry.spoken().size {
       @stage = :reciting(said)
       sound.play_word(said)

@@ -1,11 +1,13 @@
 // How a crow listens. She keeps every way in which the speech might still go on, and each word
 // strikes out those that it doesn't fit. She interrupts when none is left.
+import json { Json }
 import ./grammar { Ending, Grammar, Symbol, has_way_out, rank }
 import ./lemmas
 import ./words { Word }
 
 // `at` is the position of the word that she interrupts, counting from 0.
 pub type Verdict = interrupted(at: Size) | unfinished | complete
+Verdict is Json
 
 // One way in which a speech might go on, as the symbols that are still owed.
 type Hope = List<Symbol>

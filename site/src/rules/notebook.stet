@@ -1,18 +1,19 @@
 // What the fox has tried on one crow, and what he can tell from that.
 import json { Json }
+import ./dare { Dare }
 import ./lemmas
 import ./puzzle { Outcome, Puzzle }
 import ./words { Word }
 
 // The part of a notebook that's saved. Her answers aren't, since they can be worked out again.
-pub data Notes { speeches: List<List<Word>> = [], hints: Size = 0 }
+pub data Notes { speeches: List<List<Word>> = [], hints: Size = 0, dare: Dare = :unanswered }
 Notes is Json
 
 // A speech that's repeated teaches nothing, so it isn't counted again.
 pub fn Notes.record(edit self, speech: [Word]) {
   spec is_repeated = any earlier in old @speeches { earlier == speech }
   claim @speeches == if is_repeated { old @speeches } else { old @speeches + [speech] }
-  claim @hints == old @hints
+  claim @hints == old @hints and identical(@dare, old @dare)
 
   if not @speeches.any(earlier => earlier == speech) { @speeches.push(speech) }
 }

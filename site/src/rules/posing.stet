@@ -1,6 +1,7 @@
 // The seven speeches of the magpie's dare. proposing.stet searches for them, and this has the last
 // word on whether they're fair.
 import random { Rng }
+import ./dare { dare_size }
 import ./grammar { Grammar }
 import ./listening { Verdict, judge }
 import ./mixtures { have_same_tiles, mixtures_like }
@@ -9,7 +10,6 @@ import ./proposing { Proposal, Search }
 import ./taste { Taste }
 import ./words { Word }
 
-pub const dare_size = 7
 pub const longest_posed = 24
 
 const most_attempts = 200

@@ -1,12 +1,13 @@
 // The magpie's search for speeches on which the crow would disagree with her rivals, which are the
 // mixtures that are one habit away from hers. None of this is proved, since posing.stet checks it.
 import random { Rng }
+import ./dare { dare_size }
 import ./deriving { derive }
 import ./grammar { Grammar, Symbol }
 import ./listening { Verdict, judge }
 import ./mixtures { habits_apart, mixtures_like }
 import ./notebook { Notebook }
-import ./posing { dare_size, longest_posed }
+import ./posing { longest_posed }
 import ./taste { Taste }
 import ./words { Kind, Word }
 
@@ -45,8 +46,9 @@ pub fn Search.propose(self, edit rng: Rng) -> List<Proposal>? {
   var chosen = List<Proposal>(), standing = copy @rivals
   while chosen.size < dare_size {
     // Some rivals can be ruled out only by speeches that she cuts off, so the others come first.
-    missing = [Reply.approving, :waiting, :cutting_in]
-      .first_where(reply => not chosen.any(it => reply_in(it.answer) == reply))
+    missing = [Reply.approving, :waiting, :cutting_in].first_where(
+      reply => not chosen.any(it => reply_in(it.answer) == reply)
+    )
     shortlist = if missing is none | some(:cutting_in) and rng.choice(standing) is some(rival) {
       @rule_out(rival, edit rng)
     } else {
@@ -85,8 +87,8 @@ fn Search.disputes(
   var found = List<Proposal>()
   for _ in 0..most_drafts {
     rival = rivals[rng.below(rivals.size)]
-    speech = draft(if rng.chance(0.5) { @hers.grammar } else { rival.grammar }, edit rng)
-      else continue
+    speech =
+      draft(if rng.chance(0.5) { @hers.grammar } else { rival.grammar }, edit rng) else continue
     proposal = @disputed_by(rival, speech) else continue
     if is_wanted(proposal) { found.push(proposal) }
     if found.size == shortlist_size { break }
@@ -117,8 +119,8 @@ fn Search.untried_treasure(self, rival: Mixture) -> Proposal? {
         if rule.phrase == phrase { pending.push_back((said, rule.body + rest)) }
       }
       :maybe(phrase) => {
-        pending.push_back((said, rest))
-        pending.push_back((said, [Symbol.phrase(phrase)] + rest))
+        pending.push_back((copy said, rest))
+        pending.push_back((copy said, [Symbol.phrase(phrase)] + rest))
       }
     }
   }

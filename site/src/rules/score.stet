@@ -48,8 +48,8 @@ pub proof fn a_turn_wins_fairly(puzzle: Puzzle, notes: Notes, speech: [Word], pa
   }
 }
 
-// The calls that the page makes in a turn, without the storage in between. Only the proof uses
-// this.
+// What a turn comes to when no dare is under way, without the storage in between. Only the proof
+// uses this.
 fn win_after(puzzle: Puzzle, take notes: Notes, speech: [Word], par: Int) -> Win? {
   notes.record(Entry(puzzle, speech).spoken())
   win_in(Notebook(puzzle, notes), notes.hints, par)
