@@ -14,6 +14,9 @@ aside {
 @media (width > 62rem) {
   .courtship { grid-template-columns: minmax(0, 1fr) 20.5rem; }
   aside { contain: size; }
+
+  /* A win makes the stage taller than the window, so the notebook follows the fox down it. */
+  .won aside { position: sticky; top: 0.5rem; max-height: calc(100dvh - 1rem); }
 }
 
 .stage {
@@ -35,11 +38,23 @@ aside {
   overflow-wrap: anywhere;
 }
 
+/* The reward comes between her and the tiles, so her answer stays in view. */
+.won .narration {
+  position: sticky;
+  top: 0;
+  z-index: 1;
+  margin: -0.4rem;
+  padding: 0.4rem;
+  background: var(--paper);
+}
+
+.study { padding-top: 0.7rem; border-top: 1px solid var(--rule); }
+
 .narration.offended { color: var(--refused); }
 .narration.pleased, .narration.singing { color: var(--heard); }
 
 /* Two lines are kept for the narration, so that the tiles don't move under a finger. */
 @container (max-width: 40rem) {
   .desk { padding-inline: 0.7rem; }
-  .narration { min-height: 2.6em; font-size: 1rem; }
+  .narration { box-sizing: content-box; min-height: 2.6em; font-size: 1rem; }
 }

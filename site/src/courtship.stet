@@ -27,23 +27,28 @@ pub view Courtship(crow: Crow) {
     Window.scroll_into_view("scene")
   }
 
-  <main class="courtship">
+  <main class="courtship" class.won={@game.win is not none}>
     <section class="stage leaf">
       <Scene
         crow={crow}
         mood={@game.mood}
+        has_cheese={@game.win is none}
         praise={@game.praise}
         word={@game.saying.map(at => @game.speech[at])}
       />
-      <Plaque
-        crow={crow}
-        required={@game.puzzle.required}
-        speech={@game.win?.entry.speech else @game.speech}
-      />
+      <Plaque crow={crow} required={@game.puzzle.required} speech={@game.ticked}/>
       <div class="desk" tabindex="-1">
         <p class="narration {@game.mood.name}" role="status">{@game.narration}</p>
         if @game.win is some(win) {
-          <Victory crow={crow} win={win} on.start_over={@game.offer_to_start_over()}/>
+          <Victory
+            crow={crow}
+            win={win}
+            is_listening={@game.saying is not none}
+            on.start_over={@game.offer_to_start_over()}
+          />
+          // This is a new composer, so that a win sends the focus back to the top of the desk.
+          <h3 class="eyebrow study">"Keep studying her"</h3>
+          <Composer game={@game}/>
         } else {
           <Composer game={@game}/>
         }
@@ -53,14 +58,15 @@ pub view Courtship(crow: Crow) {
       <NotebookPage
         notebook={@game.notebook}
         par={par_for(crow.taste)}
-        is_won={@game.win is not none}
+        win={@game.win}
         on.reuse={reuse(value)}
       />
-      if @game.win is none {
+      if @game.win is none or @game.notes.hints > 0 {
         <Gossip
           secrets={secrets_of(crow.taste)}
           solution={@game.puzzle.solution}
           hints={@game.notes.hints}
+          is_won={@game.win is not none}
           can_ask={@game.saying is none}
           on.ask={progress.record_hint(crow)}
         />

@@ -2,7 +2,14 @@ import ./rules/secrets { Secret }
 import ./rules/words { Word, write }
 
 // The wren gives away one secret for each hint, and then the speech that the puzzle was made from.
-pub view Gossip(secrets: [Secret], solution: [Word], hints: Int, can_ask: Bool, on.ask) {
+pub view Gossip(
+  secrets: [Secret],
+  solution: [Word],
+  hints: Int,
+  is_won: Bool,
+  can_ask: Bool,
+  on.ask,
+) {
   <section class="gossip leaf" aria-label="Hints" tabindex="-1">
     <div class="told" aria-live="polite" follow={hints}>
       for at, secret in secrets if at < hints { <p>{secret.text}</p> }
@@ -11,7 +18,9 @@ pub view Gossip(secrets: [Secret], solution: [Word], hints: Int, can_ask: Bool, 
     <footer>
       <Wren/>
       <small>
-        if hints == 0 {
+        if is_won {
+          "The cheese is won, so she has no more to tell."
+        } else if hints == 0 {
           "The wren knows her rules, but will want most of the cheese."
         } else if hints <= secrets.size {
           "You’ve paid her price. The rest is free."
@@ -19,7 +28,7 @@ pub view Gossip(secrets: [Secret], solution: [Word], hints: Int, can_ask: Bool, 
           "That’s all she knows."
         }
       </small>
-      if hints <= secrets.size {
+      if not is_won and hints <= secrets.size {
         <button class="small" disabled={not can_ask} on.click={on.ask()}>
           if hints < secrets.size { "Ask for a hint" } else { "Show an answer" }
         </button>

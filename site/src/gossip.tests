@@ -37,3 +37,12 @@ test "a tab that hasn't heard of the win can't buy a hint that would cost it wed
   tab.click("Ask for a hint")
   expect tab.name_of(css(".wedges")) == "3 of 3 wedges" and tab.count(css(".told p")) == 0
 }
+
+test "after a win, what the wren told can still be read, but she tells no more" {
+  tab = open_tab("/")
+  tab.click("Ask for a hint")
+  say(tab, first_win)
+  expect tab.texts(css(".told p"))
+    == ["Boasts go before “Crow” and titles after, one title for every boast."]
+  expect tab.count(css(".gossip button")) == 0
+}

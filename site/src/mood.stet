@@ -10,6 +10,10 @@ pub table Mood | murmur: Str | description: Str {
   singing      | "CAW!"      | "sings, and has dropped her cheese"
 }
 
+pub fn Mood.describe(self, has_cheese: Bool) -> Str {
+  if self == :watching and not has_cheese { "eyes the fox, who has her cheese" } else { @description }
+}
+
 pub table mood_after(outcome: Outcome) -> Mood {
   :interrupted(_) => :offended
   :unfinished     => :waiting

@@ -1,5 +1,6 @@
 import icons { Icon }
 import ./rules/notebook { Entry, Notebook }
+import ./rules/score { Win }
 import ./rules/words { Word, write }
 import ./wording
 
@@ -13,7 +14,7 @@ const openers: List<List<Word>> = [
 ]
 
 // Every speech so far, with the newest first.
-pub view NotebookPage(notebook: Notebook, par: Int, is_won: Bool, on.reuse: List<Word>) {
+pub view NotebookPage(notebook: Notebook, par: Int, win: Win?, on.reuse: List<Word>) {
   live untried = openers.filter(opener => not notebook.has_answer_to(opener))
 
   entries = notebook.entries
@@ -32,13 +33,14 @@ pub view NotebookPage(notebook: Notebook, par: Int, is_won: Bool, on.reuse: List
           <li>
             <Line
               entry={entry}
-              can_reuse={not is_won}
+              is_first_win={win?.speeches == number + 1}
+              can_reuse={true}
               on.reuse={on.reuse(entry.speech[..entry.heard()])}
             />
           </li>
         }
       </ol>
-      if not is_won and entries.size < beginners_speeches and not @untried.is_empty() {
+      if win is none and entries.size < beginners_speeches and not @untried.is_empty() {
         <div class="advice">
           <p>"Her rules are secret. Try short phrases, and see where she stops listening."</p>
           <span class="eyebrow">"Old favorites to start with"</span>
@@ -51,7 +53,7 @@ pub view NotebookPage(notebook: Notebook, par: Int, is_won: Bool, on.reuse: List
   </section>
 }
 
-view Line(entry: Entry, can_reuse: Bool, on.reuse) {
+view Line(entry: Entry, is_first_win: Bool, can_reuse: Bool, on.reuse) {
   <button
     class="plain entry"
     disabled={not can_reuse}
@@ -67,6 +69,6 @@ view Line(entry: Entry, can_reuse: Bool, on.reuse) {
       {write(entry.speech[..entry.heard()])}
       if entry.outcome is :interrupted(at) { " " <del>{entry.speech[at].text}</del> }
     </span>
-    <small>{wording.verdict(entry.outcome)}</small>
+    <small>{wording.verdict(entry.outcome, is_first_win)}</small>
   </button>
 }

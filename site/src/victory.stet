@@ -8,7 +8,7 @@ import ./wedges { Wedges }
 import ./wording
 
 // The fox's reward, and the rules that he was up against.
-pub view Victory(crow: Crow, win: Win, on.start_over) {
+pub view Victory(crow: Crow, win: Win, is_listening: Bool, on.start_over) {
   <section class="victory">
     <header>
       <Wedges count={win.wedges}/>
@@ -31,6 +31,8 @@ pub view Victory(crow: Crow, win: Win, on.start_over) {
     <ul class="secrets">
       for secret in secrets_of(crow.taste) { <li class.quirk={secret.is_quirk}>{secret.text}</li> }
     </ul>
-    <button class="small start-over" on.click={on.start_over()}>"Start this crow over"</button>
+    <button class="small start-over" disabled={is_listening} on.click={on.start_over()}>
+      "Start this crow over"
+    </button>
   </section>
 }

@@ -1,6 +1,6 @@
 import json
-import test_tabs { BrowserTab, css, open_tab }
-import ./playing { picture, say, win_first_crow }
+import test_tabs { BrowserTab, css, open_tab, wait }
+import ./playing { draft, first_win, narration, pick, picture, say, win_first_crow }
 import ./rules/notebook { Notes }
 import ./rules/words
 
@@ -19,7 +19,7 @@ test "a win within par earns three wedges, shows her rules, and lasts" {
     == ["You took 8 speeches and no hints, and par was 8. That earns every wedge."]
   expect tab.texts(css(".quirk"))
     == ["Boasts go before “Crow” and titles after, one title for every boast."]
-  expect tab.count(css(".plaque .used")) == 3 and tab.count(css(".tray, .gossip")) == 0
+  expect tab.count(css(".plaque .used")) == 3 and tab.count(css(".gossip")) == 0
   tab.click("Crows")
   expect tab.name_of(css(".residents li:first-child .wedges")) == "3 of 3 wedges"
 }
@@ -43,7 +43,7 @@ test "a hint costs two wedges, however quick the win" {
   expect tab.name_of(css(".wedges")) == "1 of 3 wedges"
   expect tab.texts(css(".reward"))
     == ["You took 1 speech, and the wren takes two wedges for her gossip."]
-  expect tab.count(css(".opener")) == 0 and tab.is_disabled(css(".entry"))
+  expect tab.count(css(".opener")) == 0
 }
 
 test "starting over asks first, and then erases only this crow's notes, in every tab" {
@@ -156,4 +156,65 @@ test "a speech is drawn up to 250 words, even if nearly every one nests" {
   expect longest.count(css(".diagram .word")) == 250
   too_long = open_after_speech(5, opening + " Empress".repeat(239))
   expect too_long.is_visible("Your speech is too long to draw.")
+}
+
+test "the fox can study a crow that he has won, and his first win stands" {
+  set_time_limit(3m)
+  tab = open_tab("/")
+  say(tab, "O Crow Duchess")
+  win_first_crow(tab)
+  say(tab, "O dazzling Crow")
+  expect narration(tab) == "So far, so good. She leans in and waits for the rest."
+  expect picture(tab) == "Miss Pinfeather waits for more." and tab.count(css(".dropped")) == 1
+  for boasts in 0..6 { say(tab, "O {"elegant ".repeat(boasts)}") }
+  say(tab, "O elegant peerless Crow Empress Duchess your voice is sweeter than midnight")
+  expect narration(tab) == "She sings again, but has no more cheese to drop."
+  for _ in 0..2 {
+    verdicts = tab.texts(css(".entry small"))
+    expect verdicts.size == 10 and verdicts[0] == "She sang again"
+    expect verdicts[8] == "She dropped the cheese"
+    expect tab.name_of(css(".wedges")) == "3 of 3 wedges"
+    expect tab.has_text(css(".reward"), "You took 2 speeches ")
+    expect tab.texts(css(".diagram .word")).join(" ") == first_win
+    tab.reload()
+  }
+}
+
+test "studying has the same marks and notebook, and her answer waits for the last word" {
+  set_time_limit(2m)
+  tab = open_tab("/")
+  tab.set_frame_rate(4)
+  say(tab, "O Crow Duchess")
+  win_first_crow(tab)
+  tab.click(css("li:last-child > .entry"))
+  expect draft(tab) == "O Crow" and tab.texts(css(".tray .refused")) == ["Duchess"]
+  expect picture(tab) == "Miss Pinfeather eyes the fox, who has her cheese."
+  expect tab.count(css(".plaque .used")) == 0
+  pick(tab, "Empress")
+  tab.click("Speak")
+  expect picture(tab) == "Miss Pinfeather preens." and tab.count(css(".entry")) == 2
+  expect tab.is_disabled("Start this crow over")
+  wait(1s)
+  expect picture(tab) == "Miss Pinfeather is offended." and tab.count(css(".entry")) == 3
+}
+
+test "she stops singing a second time if another tab starts her over" {
+  set_time_limit(2m)
+  (tab, other) = (open_tab("/"), open_tab("/"))
+  for _ in 0..2 { win_first_crow(tab) }
+  for control in ["Start this crow over", "Give it back"] { other.click(control) }
+  expect picture(tab) == "Miss Pinfeather holds her cheese and eyes the fox."
+}
+
+test "her answer stays in view while the fox studies on a small screen" {
+  set_time_limit(2m)
+  tab = open_tab("/")
+  (width, height) = each((390, 600), (1280, 600))
+  tab.resize(width, height)
+  win_first_crow(tab)
+  wait(2s)
+  say(tab, "O Crow")
+  wait(1s)
+  box = tab.bounding_box(css(".narration"))
+  expect box.y >= -1.0 and box.y + box.height <= F64(height)
 }

@@ -21,6 +21,9 @@ type Stage = composing | reciting(said: Int) | answered(Entry)
 pub helper visit(crow: Crow) {
   var stage = Stage.composing
 
+  // Whether the fox has gone back to the tiles since his win.
+  var is_studying = false
+
   // The saved draft is read only on arrival, so that another tab can't change it under the fox.
   pub var draft = Draft(progress.draft_for(crow.number).words)
   pub var typed = progress.draft_for(crow.number).typed
@@ -44,8 +47,20 @@ pub helper visit(crow: Crow) {
 
   pub live win: Win? = win_in(@notebook, @notes.hints, par_for(crow.taste))
 
-  // Once she's won, she stays won, even if that happened on another day or in another tab.
-  live shown: Stage = if @win is some(win) { :answered(win.entry) } else { @stage }
+  // A win shows until the fox studies, even if it came on another day or in another tab.
+  live showing_win: Win? = if @is_studying { none } else { @win }
+
+  // Her song ends if another tab starts her over.
+  live shown: Stage = if @showing_win is some(win) {
+    :answered(win.entry)
+  } else if @win is none and @stage is :answered(entry) and entry.outcome is :won {
+    :composing
+  } else {
+    @stage
+  }
+
+  // The speech whose required words are ticked.
+  pub live ticked: List<Word> = @showing_win?.entry.speech else @speech
 
   // The position of the word that the fox is saying.
   pub live saying: Int? = if @stage is :reciting(said) { said } else { none }
@@ -66,7 +81,7 @@ pub helper visit(crow: Crow) {
   pub live narration: Text = match @shown {
     :composing => wording.prospect(@speech, @precedent, unknown_word(@typed, @tiles))
     :reciting(_) => "She closes her eyes and preens…"
-    :answered(entry) => wording.reaction(@puzzle, entry)
+    :answered(entry) => wording.reaction(@puzzle, entry, is_studying: @is_studying)
   }
 
   pub fn mark(at: Int) -> Mark {
@@ -75,6 +90,7 @@ pub helper visit(crow: Crow) {
 
   // Changing the draft ends any recital of it. This saves `typed` too, so change that first.
   pub fn revise(change: fn(edit Draft)) {
+    @is_studying = @win is not none
     recite.stop()
     @stage = :composing
     change(edit @draft)
@@ -136,6 +152,7 @@ pub helper visit(crow: Crow) {
     skip if running
 
     familiar = @precedent.heard
+    @is_studying = @win is not none
     progress.start_listening(crow.number)
     on_exit(() => progress.stop_listening())
     if not progress.record_speech(crow, entry.spoken()) { return }
@@ -156,9 +173,7 @@ pub helper visit(crow: Crow) {
 
   fn answer(entry: Entry) {
     if entry.outcome is :interrupted(at) { @draft.select(at) }
-
-    // A win is shown from the notebook, so that it goes away if another tab starts her over.
-    @stage = if entry.outcome is :won { :composing } else { :answered(entry) }
+    @stage = :answered(entry)
     sound.play_answer(mood_after(entry.outcome))
   }
 }

@@ -13,7 +13,7 @@ pub fn prospect(speech: [Word], precedent: Precedent, unknown_word: Text?) -> Te
   "She’ll listen until the first word that can’t belong to a compliment."
 }
 
-pub fn reaction(puzzle: Puzzle, entry: Entry) -> Text {
+pub fn reaction(puzzle: Puzzle, entry: Entry, is_studying: Bool = false) -> Text {
   speech = entry.speech
   match entry.outcome {
     :interrupted(at) =>
@@ -21,15 +21,17 @@ pub fn reaction(puzzle: Puzzle, entry: Entry) -> Text {
     :unfinished => "So far, so good. She leans in and waits for the rest."
     :lacking =>
       "A proper compliment! But she still longs to hear {quoted(puzzle.missing_from(speech))}."
+    :won if is_studying => "She sings again, but has no more cheese to drop."
     :won => "Overcome, she opens her beak to sing, and down comes the cheese."
   }
 }
 
-pub table verdict(outcome: Outcome) -> Str {
-  :interrupted(_) => "Cut off"
-  :unfinished     => "She waited for more"
-  :lacking        => "A whole compliment"
-  :won            => "She dropped the cheese"
+pub table verdict(outcome: Outcome, is_first_win: Bool) -> Str {
+  :interrupted(_) | _     => "Cut off"
+  :unfinished     | _     => "She waited for more"
+  :lacking        | _     => "A whole compliment"
+  :won            | true  => "She dropped the cheese"
+  :won            | false => "She sang again"
 }
 
 pub fn reward(win: Win, par: Int) -> Text {

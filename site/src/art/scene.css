@@ -6,9 +6,9 @@
 
 /* The cheese turns about her neck, so that it follows her beak until she lets go. */
 .prize { transform-origin: 644px 106px; transition: rotate 0.3s; }
-.preening .prize, .pleased .prize { rotate: 10deg; }
-.waiting .prize { rotate: -12deg; }
-.singing .prize { translate: -25px 74px; animation: drop 0.9s; }
+.preening .held, .pleased .held { rotate: 10deg; }
+.waiting .held { rotate: -12deg; }
+.dropped { translate: -25px 74px; animation: drop 0.9s; }
 
 .bubble { animation: pop 0.15s ease-out; }
 .bubble path { fill: var(--paper); stroke: currentColor; stroke-width: 1.6; stroke-linejoin: round; }

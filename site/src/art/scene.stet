@@ -7,7 +7,7 @@ import ./fox { FoxFigure }
 import ./wood { Wood }
 
 // `praise` is how many words she has just enjoyed, and `word` is the one that the fox is saying.
-pub view Scene(crow: Crow, mood: Mood, praise: Int, word: Word?) {
+pub view Scene(crow: Crow, mood: Mood, has_cheese: Bool, praise: Int, word: Word?) {
   // Each word puffs her up a little less than the last, so that there's always room for another.
   live pride = F64(praise) / F64(praise + 5)
 
@@ -17,12 +17,12 @@ pub view Scene(crow: Crow, mood: Mood, praise: Int, word: Word?) {
     viewBox="0 0 900 300"
     preserveAspectRatio="xMaxYMid slice"
     role="img"
-    aria-label="{crow.name} {mood.description}."
+    aria-label="{crow.name} {mood.describe(has_cheese)}."
   >
     <Wood sky={crow.sky}/>
     <g transform="translate(660 182)"><CrowFigure hat={crow.hat} mood={mood} pride={@pride}/></g>
     <g transform="translate(470 290)"><FoxFigure mood={mood}/></g>
-    <g class="prize"><g transform="translate(572 104)"><Cheese/></g></g>
+    <g class="prize {if has_cheese { "held" } else { "dropped" }}"><g transform="translate(572 104)"><Cheese/></g></g>
     if not mood.murmur.is_empty() {
       <g class="murmur" transform="translate(508 44)"><Bubble key={mood} text={mood.murmur}/></g>
     }
