@@ -20,6 +20,9 @@ claim before progress.record_speech(_, speech) { Entry.spoken returned speech }
 // A notebook is erased only after the player has said yes.
 claim before progress.forget(_) { dialog.confirm returned true }
 
+// The same goes for giving up a dare.
+claim before progress.give_up_dare(_) { dialog.confirm returned true }
+
 type Panel = closed | crows | help
 
 view Page() {

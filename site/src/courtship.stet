@@ -1,6 +1,7 @@
 import ./art/scene { Scene }
 import ./composer { Composer }
 import ./gossip { Gossip }
+import ./magpie { Magpie }
 import ./notebook_page { NotebookPage }
 import ./plaque { Plaque }
 import ./progress
@@ -45,7 +46,9 @@ pub view Courtship(crow: Crow) {
             win={win}
             is_listening={@game.saying is not none}
             on.start_over={@game.offer_to_start_over()}
-          />
+          >
+            <Magpie crow={crow} game={@game}/>
+          </Victory>
           // This is a new composer, so that a win sends the focus back to the top of the desk.
           <h3 class="eyebrow study">"Keep studying her"</h3>
           <Composer game={@game}/>

@@ -107,7 +107,7 @@ test "both ends of the diagram can be reached by touch and by keyboard" with tes
   tab.resize(390, 1200)
   say(tab, eighth_win)
   wait(2s)
-  tab.focus("Next crow")
+  tab.focus("See her rules")
   tab.press("tab")
   expect tab.is_focused(css(".diagram"))
   for (word, key, from, to) in [("amen", "right", 330.0, 10.0), ("O", "left", 10.0, 330.0)] {

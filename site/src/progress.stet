@@ -77,6 +77,7 @@ fn make_move(crow: Crow, move: moves.Move) -> Bool {
 
 pub fn record_speech(crow: Crow, speech: [Word]) -> Bool { make_move(crow, :speech(speech)) }
 pub fn record_hint(crow: Crow) { _ = make_move(crow, :hint) }
+pub fn give_up_dare(crow: Crow) { _ = make_move(crow, :surrender) }
 
 pub fn forget(number: CrowNumber) { _ = save(it => it.notes.swap_remove(number) is not none) }
 

@@ -21,16 +21,6 @@ hgroup { flex: 1 1 14rem; margin: 0; }
 h2 { font-size: 1.45rem; }
 .reward { color: var(--faint-ink); }
 
-.secrets {
-  margin: 0;
-  padding-left: 1.1rem;
-  color: var(--faint-ink);
-  font: 1.03rem/1.35 var(--font-heading);
-}
-
-.quirk { color: var(--ink); }
-.quirk::marker { color: var(--fox); }
-
 .start-over { justify-self: end; }
 
 @keyframes arrive { from { opacity: 0; translate: 0 0.5rem; } }

@@ -2,13 +2,12 @@ import ./diagram { Diagram }
 import ./rules/crows { Crow }
 import ./rules/outline { longest_outlined, outline_of }
 import ./rules/score { Win, par_for }
-import ./rules/secrets { secrets_of }
 import ./travel
 import ./wedges { Wedges }
 import ./wording
 
-// The fox's reward, and the rules that he was up against.
-pub view Victory(crow: Crow, win: Win, is_listening: Bool, on.start_over) {
+// The fox's reward. `children` come between his wedges and his diagram.
+pub view Victory(crow: Crow, win: Win, is_listening: Bool, on.start_over, children: view()) {
   <section class="victory">
     <header>
       <Wedges count={win.wedges}/>
@@ -22,15 +21,12 @@ pub view Victory(crow: Crow, win: Win, is_listening: Bool, on.start_over) {
         <button class="primary" on.click={travel.seek_wild_crow()}>"Find a wild crow"</button>
       }
     </header>
+    children()
     if win.entry.speech.size > longest_outlined {
       <p class="muted">"Your speech is too long to draw."</p>
     } else if outline_of(crow.taste.grammar(), win.entry.speech) is some(outline) {
       <Diagram speech={win.entry.speech} outline={outline}/>
     }
-    <h3 class="eyebrow">"What she wanted all along"</h3>
-    <ul class="secrets">
-      for secret in secrets_of(crow.taste) { <li class.quirk={secret.is_quirk}>{secret.text}</li> }
-    </ul>
     <button class="small start-over" disabled={is_listening} on.click={on.start_over()}>
       "Start this crow over"
     </button>

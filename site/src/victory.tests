@@ -6,7 +6,7 @@ import ./rules/words
 
 with test_tabs
 
-test "a win within par earns three wedges, shows her rules, and lasts" {
+test "a win within par earns three wedges and lasts, even once the dare is given up" {
   set_time_limit(2m)
   tab = open_tab("/")
   for boasts in 0..7 { say(tab, "O {"elegant ".repeat(boasts)}") }
@@ -17,6 +17,7 @@ test "a win within par earns three wedges, shows her rules, and lasts" {
   expect tab.name_of(css(".wedges")) == "3 of 3 wedges"
   expect tab.texts(css(".reward"))
     == ["You took 8 speeches and no hints, and par was 8. That earns every wedge."]
+  for control in ["See her rules", "Give up the dare"] { tab.click(control) }
   expect tab.texts(css(".quirk"))
     == ["Boasts go before “Crow” and titles after, one title for every boast."]
   expect tab.count(css(".plaque .used")) == 3 and tab.count(css(".gossip")) == 0

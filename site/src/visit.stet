@@ -88,11 +88,15 @@ pub helper visit(crow: Crow) {
     if @saying is some(heard) { Precedent { heard }.mark(at) } else { @precedent.mark(at) }
   }
 
+  fn stop_reciting() {
+    recite.stop()
+    @stage = :composing
+  }
+
   // Changing the draft ends any recital of it. This saves `typed` too, so change that first.
   pub fn revise(change: fn(edit Draft)) {
     @is_studying = @win is not none
-    recite.stop()
-    @stage = :composing
+    stop_reciting()
     change(edit @draft)
     progress.save_draft(crow.number, SavedDraft { words: @speech, typed: @typed })
   }
@@ -108,7 +112,7 @@ pub helper visit(crow: Crow) {
     asked_about = copy @notes
     is_sure = await dialog.confirm(
       "Give back the cheese?",
-      detail: "This erases your notebook and your wedges for {crow.name}. Her rules stay the same.",
+      detail: "This erases your notebook, your wedges, the magpie’s dare and any feather for {crow.name}. Her rules stay the same.",
       accept: "Give it back",
       is_destructive: true,
     )
@@ -117,6 +121,28 @@ pub helper visit(crow: Crow) {
     if not is_sure or @notes != asked_about { return }
     progress.forget(crow.number)
     start_from([])
+  }
+
+  pub action offer_to_give_up() {
+    skip if running
+
+    is_sure = await dialog.confirm(
+      "See her rules?",
+      detail: "That gives up the magpie’s dare for {crow.name}. You keep your wedges.",
+      accept: "Give up the dare",
+      is_destructive: true,
+    )
+
+    if not is_sure { return }
+    stop_reciting()
+    progress.give_up_dare(crow)
+  }
+
+  // If another tab starts her over, the question is no longer about this dare.
+  task withdraw_question {
+    run while @win is none
+
+    offer_to_give_up.stop()
   }
 
   // The tile finishes the word that's being typed if it can, and otherwise comes after it.
