@@ -35,7 +35,7 @@ pub view Courtship(crow: Crow) {
         mood={@game.mood}
         has_cheese={@game.win is none}
         praise={@game.praise}
-        word={@game.saying.map(at => @game.speech[at])}
+        word={@game.word}
       />
       <Plaque crow={crow} required={@game.puzzle.required} speech={@game.ticked}/>
       <div class="desk" tabindex="-1">
@@ -50,8 +50,10 @@ pub view Courtship(crow: Crow) {
             <Magpie crow={crow} game={@game}/>
           </Victory>
           // This is a new composer, so that a win sends the focus back to the top of the desk.
-          <h3 class="eyebrow study">"Keep studying her"</h3>
-          <Composer game={@game}/>
+          if @game.posed is none {
+            <h3 class="eyebrow study">"Keep studying her"</h3>
+            <Composer game={@game}/>
+          }
         } else {
           <Composer game={@game}/>
         }
@@ -62,6 +64,7 @@ pub view Courtship(crow: Crow) {
         notebook={@game.notebook}
         par={par_for(crow.taste)}
         win={@game.win}
+        can_reuse={@game.posed is none}
         on.reuse={reuse(value)}
       />
       if @game.win is none or @game.notes.hints > 0 {

@@ -1,5 +1,5 @@
 import test_tabs { BrowserTab, css, open_tab, wait }
-import ./playing { first_win, say, win_first_crow }
+import ./playing { eighth_win, first_win, say, win_first_crow }
 
 // Whether an arch starts over one word and comes down over the other.
 fn has_arch(tab: BrowserTab, opener: Str, closer: Str) -> Bool {
@@ -45,9 +45,6 @@ test "a bracket is lowered only by those inside it" {
 }
 
 const more = "There’s more of the diagram. Scroll it sideways to see the rest."
-
-const eighth_win = "O elegant Crow Princess truly your voice which kings whom poets covet envy "
-  + "is sweeter than starlight yet darker than honey amen"
 
 fn is_in_view(tab: BrowserTab, target: Str) -> Bool {
   frame = tab.bounding_box(css(".diagram"))

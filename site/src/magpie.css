@@ -9,7 +9,8 @@
   background: #eef5f6;
 }
 
-h3:not(.eyebrow) { font-size: 1.2rem; }
+h3 { font-size: 1.2rem; }
+h4 { margin: 0; }
 p { font: 1.03rem/1.35 var(--font-heading); }
 
 .offer {

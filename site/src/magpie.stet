@@ -1,21 +1,34 @@
+import ./calling { Calling }
+import ./rounds { Rounds }
 import ./rules/crows { Crow }
 import ./rules/secrets { secrets_of }
+import ./rules/words { write }
 import ./visit { visit }
+import ./wording
+
+const ordinals: List<Text> = ["first", "second", "third", "fourth", "fifth", "sixth", "seventh"]
 
 // The second round, from the magpie's offer to the rules that the fox was up against. The focus
 // comes here whenever a control in it goes away.
 pub view Magpie(crow: Crow, game: visit) {
-  <section class="magpie" aria-labelledby="magpie-title" tabindex="-1">
-    if game.notes.dare is :unanswered {
-      <Offer game={game}/>
+  <section
+    class="magpie"
+    aria-labelledby="magpie-title"
+    aria-describedby={if game.posed is not none { "posed" }}
+    tabindex="-1"
+  >
+    if game.notes.dare.is_over() {
+      <Reckoning crow={crow} game={game}/>
+    } else if game.posed is some(speech) {
+      <div class="row">
+        <h3 id="magpie-title">"The {ordinals[game.rounds.size]} of seven speeches"</h3>
+        <button class="small ghost end" on.click={game.offer_to_give_up()}>"Give up"</button>
+      </div>
+      <Calling key={write(speech)} game={game} speech={speech}/>
     } else {
-      <h3 id="magpie-title" class="eyebrow">"What she wanted all along"</h3>
-      <ul class="secrets">
-        for secret in secrets_of(crow.taste) {
-          <li class.quirk={secret.is_quirk}>{secret.text}</li>
-        }
-      </ul>
+      <Offer game={game}/>
     }
+    if not game.rounds.is_empty() { <Rounds rounds={game.rounds}/> }
   </section>
 }
 
@@ -34,7 +47,22 @@ view Offer(game: visit) {
       </p>
     </div>
     <div class="row">
-      <button on.click={game.offer_to_give_up()}>"See her rules"</button>
+      <button on.click={game.accept_dare()}>"Accept the dare"</button>
+      <button class="ghost" on.click={game.offer_to_give_up()}>"See her rules"</button>
     </div>
   </div>
+}
+
+view Reckoning(crow: Crow, game: visit) {
+  <h3 id="magpie-title">
+    if game.notes.dare is :given_up {
+      "You gave up the magpie’s dare"
+    } else {
+      "You foretold " <strong class="score">{wording.score(game.rounds)}</strong>
+    }
+  </h3>
+  <h4 class="eyebrow">"What she wanted all along"</h4>
+  <ul class="secrets">
+    for secret in secrets_of(crow.taste) { <li class.quirk={secret.is_quirk}>{secret.text}</li> }
+  </ul>
 }

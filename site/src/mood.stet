@@ -1,3 +1,4 @@
+import ./rules/listening { Verdict }
 import ./rules/puzzle { Outcome }
 
 // She has a cheese in her beak, so she can only murmur until she forgets herself.
@@ -11,7 +12,11 @@ pub table Mood | murmur: Str | description: Str {
 }
 
 pub fn Mood.describe(self, has_cheese: Bool) -> Str {
-  if self == :watching and not has_cheese { "eyes the fox, who has her cheese" } else { @description }
+  if self == :watching and not has_cheese {
+    "eyes the fox, who has her cheese"
+  } else {
+    @description
+  }
 }
 
 pub table mood_after(outcome: Outcome) -> Mood {
@@ -19,4 +24,11 @@ pub table mood_after(outcome: Outcome) -> Mood {
   :unfinished     => :waiting
   :lacking        => :pleased
   :won            => :singing
+}
+
+// She never sings for the magpie, even if a speech has her three words.
+pub table mood_after_dared(answer: Verdict) -> Mood {
+  :interrupted(_) => :offended
+  :unfinished     => :waiting
+  :complete       => :pleased
 }

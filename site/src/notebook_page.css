@@ -17,7 +17,7 @@ header {
 
 h2 { font-size: 1.2rem; }
 
-.sheet { overflow-y: auto; }
+.sheet { overflow-y: auto; outline-offset: -2px; }
 
 .advice {
   display: grid;

@@ -14,7 +14,13 @@ const openers: List<List<Word>> = [
 ]
 
 // Every speech so far, with the newest first.
-pub view NotebookPage(notebook: Notebook, par: Int, win: Win?, on.reuse: List<Word>) {
+pub view NotebookPage(
+  notebook: Notebook,
+  par: Int,
+  win: Win?,
+  can_reuse: Bool,
+  on.reuse: List<Word>,
+) {
   live untried = openers.filter(opener => not notebook.has_answer_to(opener))
 
   entries = notebook.entries
@@ -26,7 +32,8 @@ pub view NotebookPage(notebook: Notebook, par: Int, win: Win?, on.reuse: List<Wo
         "{entries.size.with_noun("speech", "speeches")} · par {par}"
       </span>
     </header>
-    <div class="sheet">
+    // While its lines are disabled, the keyboard needs some other way to scroll it.
+    <div class="sheet" role="group" aria-label="Your speeches" tabindex={if not can_reuse { 0 }}>
       <ol reversed>
         for number in reverse 0..entries.size {
           entry = entries.get(number) else continue
@@ -34,7 +41,7 @@ pub view NotebookPage(notebook: Notebook, par: Int, win: Win?, on.reuse: List<Wo
             <Line
               entry={entry}
               is_first_win={win?.speeches == number + 1}
-              can_reuse={true}
+              can_reuse={can_reuse}
               on.reuse={on.reuse(entry.speech[..entry.heard()])}
             />
           </li>

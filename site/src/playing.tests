@@ -1,7 +1,10 @@
 // What the page tests do and read most often.
 import json
-import test_tabs { BrowserTab, css }
+import test_tabs { BrowserTab, css, open_tab, role }
+import ./rules/listening { Verdict }
 import ./rules/notebook { Notes }
+import ./rules/plain_crow { plain_verdict }
+import ./rules/taste { Taste }
 import ./rules/words { Word }
 
 pub fn pick(tab: BrowserTab, text: Str) {
@@ -30,4 +33,39 @@ pub fn spoken(text: Str) -> List<Word> { words.parse(text) else panic("a typo") 
 pub fn store_notes(tab: BrowserTab, number: Int, notes: Notes, is_heard: Bool = true) {
   text = "\{\"notes\":[[{number},{json.encode(notes)}]]}"
   tab.store(:unsent, "flatter-a-crow", text, is_heard: is_heard)
+}
+
+pub const eighth_win = "O elegant Crow Princess truly your voice which kings whom poets covet envy "
+  + "is sweeter than starlight yet darker than honey amen"
+
+// Opens a crow that one speech has won, and accepts the magpie's dare.
+pub fn open_dare(number: Int, winning: Str) -> BrowserTab {
+  tab = open_tab("/?crow={number}")
+  tab.set_frame_rate(4)
+  store_notes(tab, number, Notes { speeches: [spoken(winning)] })
+  tab.click("Accept the dare")
+  tab
+}
+
+// The magpie's speech that's on show.
+pub fn posed(tab: BrowserTab) -> List<Word> { spoken(tab.texts(css(".posed label")).join(" ")) }
+
+pub fn pick_call(tab: BrowserTab, call: Verdict) {
+  tab.click(match call {
+    :interrupted(at) => "She’ll cut in at word {at + 1}, “{posed(tab)[at].text}”"
+    :unfinished => role(:radio, "She’ll wait for more")
+    :complete => role(:radio, "It’s a whole compliment")
+  })
+}
+
+// Confirms this call, and skips to her answer.
+pub fn make_call(tab: BrowserTab, call: Verdict) {
+  pick_call(tab, call)
+  tab.click("Confirm my call")
+  tab.click("Skip")
+}
+
+// Makes this many calls, as a fox who believes that she has this taste.
+pub fn call_by(tab: BrowserTab, taste: Taste, count: Int) {
+  for _ in 0..count { make_call(tab, plain_verdict(taste, posed(tab))) }
 }

@@ -3,6 +3,7 @@ import json { Json }
 import storage
 import widgets/toasts
 import ./rules/crows { Crow, CrowNumber }
+import ./rules/listening { Verdict }
 import ./rules/moves
 import ./rules/notebook { Notebook, Notes }
 import ./rules/score { Win, par_for, win_in }
@@ -43,8 +44,8 @@ fn save(change: pure fn(edit Progress) -> Bool) -> Bool {
   @saved.change(change)
 }
 
-// A speech is saved as it begins, so that it counts even if the page is closed halfway. Until it's
-// over, this tab is given her earlier notes, which don't give away how it ends.
+// A speech or a call is saved as the words begin, so that it counts even if the page is closed
+// halfway. Until they're over, this tab is given her earlier notes, which don't give away the end.
 data Listener { number: CrowNumber, notes: Notes }
 
 var listener: Listener? = none
@@ -77,6 +78,13 @@ fn make_move(crow: Crow, move: moves.Move) -> Bool {
 
 pub fn record_speech(crow: Crow, speech: [Word]) -> Bool { make_move(crow, :speech(speech)) }
 pub fn record_hint(crow: Crow) { _ = make_move(crow, :hint) }
+
+pub fn accept_dare(crow: Crow) { _ = make_move(crow, :acceptance(Random.below(1 << 32))) }
+
+pub fn record_call(crow: Crow, speech: [Word], call: Verdict) -> Bool {
+  make_move(crow, :call(speech, call))
+}
+
 pub fn give_up_dare(crow: Crow) { _ = make_move(crow, :surrender) }
 
 pub fn forget(number: CrowNumber) { _ = save(it => it.notes.swap_remove(number) is not none) }

@@ -1,10 +1,12 @@
 // The state of the fox's visit to one crow, and everything that he can do there.
 import widgets/combobox
 import widgets/dialog
-import ./mood { Mood, mood_after }
+import ./mood { Mood, mood_after, mood_after_dared }
 import ./progress { SavedDraft }
 import ./rules/crows { Crow }
+import ./rules/dare { Round }
 import ./rules/draft { Draft }
+import ./rules/listening { Verdict }
 import ./rules/notebook { Entry, Mark, Notebook, Notes, Precedent }
 import ./rules/score { Win, par_for, win_in }
 import ./rules/typing { Highlight, completions, read_typed, unknown_word }
@@ -16,7 +18,8 @@ import ./wording
 const familiar_word_time = 110ms
 const new_word_time = 430ms
 
-type Stage = composing | reciting(said: Int) | answered(Entry)
+// `last` is the latest of the magpie's speeches that she has answered.
+type Stage = composing | reciting(said: Int) | answered(Entry) | dared(last: Round?)
 
 pub helper visit(crow: Crow) {
   var stage = Stage.composing
@@ -50,25 +53,33 @@ pub helper visit(crow: Crow) {
   // A win shows until the fox studies, even if it came on another day or in another tab.
   live showing_win: Win? = if @is_studying { none } else { @win }
 
-  // Her song ends if another tab starts her over.
-  live shown: Stage = if @showing_win is some(win) {
-    :answered(win.entry)
-  } else if @win is none and @stage is :answered(entry) and entry.outcome is :won {
-    :composing
-  } else {
-    @stage
+  // The magpie's speech that's to be called, while her dare is under way.
+  pub live posed: List<Word>? = @notes.dare.next_speech()
+  pub live rounds: List<Round> = @notes.dare.rounds(@puzzle)
+
+  // The notes outrank the stage, since another tab may have moved the game on or started it over.
+  live shown: Stage = match @stage {
+    :reciting(_) => @stage
+    _ if @posed is not none => :dared(@rounds.last())
+    :dared(last) if last == @rounds.last() => @stage
+    _ if @showing_win is some(win) => :answered(win.entry)
+    :answered(entry) if @win is not none or entry.outcome is not :won => @stage
+    else => :composing
   }
 
   // The speech whose required words are ticked.
   pub live ticked: List<Word> = @showing_win?.entry.speech else @speech
 
-  // The position of the word that the fox is saying.
+  // The position of the word that the fox or the magpie is saying.
   pub live saying: Int? = if @stage is :reciting(said) { said } else { none }
+  pub live word: Word? = @saying.map(at => (@posed else @speech)[at])
 
   pub live mood: Mood = match @shown {
     :composing => :watching
     :reciting(_) => :preening
     :answered(entry) => mood_after(entry.outcome)
+    :dared(none) => :watching
+    :dared(some(round)) => mood_after_dared(round.answer)
   }
 
   // How many words she's basking in.
@@ -76,12 +87,15 @@ pub helper visit(crow: Crow) {
     :composing => 0
     :reciting(said) => said
     :answered(entry) => if entry.outcome is :interrupted(_) { 0 } else { entry.heard() }
+    :dared(none) => 0
+    :dared(some(round)) => if round.answer is :interrupted(_) { 0 } else { round.speech.size }
   }
 
   pub live narration: Text = match @shown {
     :composing => wording.prospect(@speech, @precedent, unknown_word(@typed, @tiles))
     :reciting(_) => "She closes her eyes and preens…"
     :answered(entry) => wording.reaction(@puzzle, entry, is_studying: @is_studying)
+    :dared(_) => wording.dare_so_far(@rounds)
   }
 
   pub fn mark(at: Int) -> Mark {
@@ -165,30 +179,49 @@ pub helper visit(crow: Crow) {
   pub fn speak() {
     finish_typing()
     if @speech.is_empty() or not @typed.is_empty() { return }
-    entry = Entry(@puzzle, @speech)
+    recite_or_skip(Entry(@puzzle, @speech), none)
+  }
+
+  pub fn accept_dare() {
+    @is_studying = false
+    stop_reciting()
+    progress.accept_dare(crow)
+  }
+
+  // Confirms a call, or skips to her answer if she's already listening.
+  pub fn call(dared: [Word], verdict: Verdict) { recite_or_skip(Entry(@puzzle, dared), verdict) }
+
+  // The speech is the magpie's if it comes with a call, and otherwise the fox's own.
+  fn recite_or_skip(entry: Entry, called: Verdict?) {
     if recite.running {
       recite.stop()
-      answer(entry)
+      answer(entry, called)
     } else {
-      recite(entry)
+      recite(entry, called)
     }
   }
 
-  action recite(entry: Entry) {
+  action recite(entry: Entry, called: Verdict?) {
     skip if running
 
-    familiar = @precedent.heard
-    @is_studying = @win is not none
+    familiar = @notebook.precedent(entry.speech).heard
+    @is_studying = @win is not none and called is none
     progress.start_listening(crow.number)
     on_exit(() => progress.stop_listening())
-    if not progress.record_speech(crow, entry.spoken()) { return }
+    does_count = if called is some(verdict) {
+      progress.record_call(crow, entry.speech, verdict)
+    } else {
+      progress.record_speech(crow, entry.spoken())
+    }
+
+    if not does_count { return }
     for said in 0..entry.spoken().size {
       @stage = :reciting(said)
       sound.play_word(said)
       await sleep(if said < familiar { familiar_word_time } else { new_word_time })
     }
 
-    answer(entry)
+    answer(entry, called)
   }
 
   // An action would otherwise outlive the visit, and she'd be listening with the fox gone.
@@ -197,7 +230,14 @@ pub helper visit(crow: Crow) {
     await until false
   }
 
-  fn answer(entry: Entry) {
+  fn answer(entry: Entry, called: Verdict?) {
+    if called is some(verdict) {
+      round = Round(@puzzle, entry.speech, verdict)
+      @stage = :dared(round)
+      sound.play_answer(mood_after_dared(round.answer))
+      return
+    }
+
     if entry.outcome is :interrupted(at) { @draft.select(at) }
     @stage = :answered(entry)
     sound.play_answer(mood_after(entry.outcome))

@@ -1,4 +1,6 @@
 // The sentences in which the page tells the story.
+import ./rules/dare { Round, dare_size }
+import ./rules/listening { Verdict }
 import ./rules/notebook { Entry, Precedent }
 import ./rules/puzzle { Outcome, Puzzle }
 import ./rules/score { Win }
@@ -41,6 +43,32 @@ pub fn reward(win: Win, par: Int) -> Text {
     2 => "{effort} and no hints. The last wedge needed {par} or fewer."
     else => "{effort} and no hints, and par was {par}. That earns every wedge."
   }
+}
+
+pub fn foretelling(speech: [Word], call: Verdict) -> Text {
+  match call {
+    :interrupted(at) => "She’ll cut in at word {at + 1}, “{speech[at].text}”"
+    :unfinished => "She’ll wait for more"
+    :complete => "It’s a whole compliment"
+  }
+}
+
+pub fn ruling(speech: [Word], answer: Verdict) -> Text {
+  match answer {
+    :interrupted(at) => "She cut in at word {at + 1}, “{speech[at].text}”"
+    :unfinished => "She waited for more"
+    :complete => "It was a whole compliment"
+  }
+}
+
+pub fn score(rounds: [Round]) -> Text { "{rounds.count(round => round.is_right())} of {dare_size}" }
+
+// How the latest of these rounds went.
+pub fn dare_so_far(rounds: [Round]) -> Text {
+  round = rounds.last() else return "The magpie clears her throat. How will the crow take this?"
+  rightness = if round.is_right() { "right" } else { "wrong" }
+  news = "{ruling(round.speech, round.answer)}. Call {rounds.size} was {rightness}"
+  if rounds.size == dare_size { "{news}, which makes {score(rounds)}." } else { "{news}." }
 }
 
 // Gives “a”, “b” and “c”.

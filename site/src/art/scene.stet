@@ -22,7 +22,9 @@ pub view Scene(crow: Crow, mood: Mood, has_cheese: Bool, praise: Int, word: Word
     <Wood sky={crow.sky}/>
     <g transform="translate(660 182)"><CrowFigure hat={crow.hat} mood={mood} pride={@pride}/></g>
     <g transform="translate(470 290)"><FoxFigure mood={mood}/></g>
-    <g class="prize {if has_cheese { "held" } else { "dropped" }}"><g transform="translate(572 104)"><Cheese/></g></g>
+    <g class="prize {if has_cheese { "held" } else { "dropped" }}">
+      <g transform="translate(572 104)"><Cheese/></g>
+    </g>
     if not mood.murmur.is_empty() {
       <g class="murmur" transform="translate(508 44)"><Bubble key={mood} text={mood.murmur}/></g>
     }

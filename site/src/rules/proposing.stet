@@ -111,16 +111,17 @@ fn Search.untried_treasure(self, rival: Mixture) -> Proposal? {
         for word in choice { pending.push_back((said + [word], rest)) }
         if choice[0].kind != :treasure { continue }
         for word in Kind.treasure.words() {
-          if choice.has(word) or @spoken.has(said + [word]) { continue }
-          if @disputed_by(rival, said + [word]) is some(proposal) { return proposal }
+          slip = said + [word]
+          if choice.has(word) or @spoken.has(slip) { continue }
+          if @disputed_by(rival, slip) is some(proposal) { return proposal }
         }
       }
       :phrase(phrase) => for rule in @hers.grammar.rules {
         if rule.phrase == phrase { pending.push_back((said, rule.body + rest)) }
       }
       :maybe(phrase) => {
-        pending.push_back((copy said, rest))
-        pending.push_back((copy said, [Symbol.phrase(phrase)] + rest))
+        pending.push_back((said, rest))
+        pending.push_back((said, [Symbol.phrase(phrase)] + rest))
       }
     }
   }
