@@ -42,7 +42,7 @@ test "a call that's one word out is wrong, but the dare goes on to the score and
   expect narration(tab).ends_with("which makes 6 of 7.")
   for _ in 0..2 {
     expect tab.texts(css(".score")) == ["6 of 7"] and tab.count(css(".secrets li")) == 6
-    expect tab.count(css(".rounds li")) == 7
+    expect tab.count(css(".rounds li")) == 7 and tab.count(css(".feather")) == 0
     expect tab.texts(css(".rounds li:has(.danger) :is(p, small)")) == expected
     expect tab.name_of(css(".wedges")) == "3 of 3 wedges" and tab.count(css(".entry")) == 1
     tab.reload()

@@ -1,4 +1,5 @@
 import ./calling { Calling }
+import ./progress
 import ./rounds { Rounds }
 import ./rules/crows { Crow }
 import ./rules/secrets { secrets_of }
@@ -61,6 +62,9 @@ view Reckoning(crow: Crow, game: visit) {
       "You foretold " <strong class="score">{wording.score(game.rounds)}</strong>
     }
   </h3>
+  if progress.has_feather(crow) {
+    <p>"“So it wasn’t luck.” The magpie gives you a feather from her tail."</p>
+  }
   <h4 class="eyebrow">"What she wanted all along"</h4>
   <ul class="secrets">
     for secret in secrets_of(crow.taste) { <li class.quirk={secret.is_quirk}>{secret.text}</li> }

@@ -1,5 +1,8 @@
-import test_tabs { BrowserTab, css, open_tab }
-import ./playing { first_win, narration, say, win_first_crow }
+import test_tabs { BrowserTab, css, open_tab, wait }
+import ./playing {
+  call_by, eighth_win, first_win, narration, pick_call, picture, posed, say, win_first_crow,
+}
+import ./rules/plain_crow { plain_verdict }
 
 with test_tabs
 
@@ -61,4 +64,52 @@ test "a question that's left open can't give up the dare of a later game" {
   for control in ["Start this crow over", "Give it back"] { other.click(control) }
   win_first_crow(other)
   expect not tab.is_visible("Give up the dare") and has_offer(tab)
+}
+
+const feather_in_list = ".residents li:nth-child(8) .feather"
+
+test "seven right calls earn the feather, but not until she has answered the last" {
+  set_time_limit(3m)
+  taste = Crow.numbered(8).taste
+  tab = open_tab("/?crow=8")
+  tab.set_frame_rate(4)
+  say(tab, eighth_win)
+  tab.click("Accept the dare")
+  call_by(tab, taste, 6)
+  pick_call(tab, plain_verdict(taste, posed(tab)))
+  tab.click("Confirm my call")
+  tab.click("Crows")
+  expect tab.name_of(css(".residents li:nth-child(8) .wedges")) == "3 of 3 wedges"
+  expect tab.count(css(".feather, .score, .secrets")) == 0
+  wait(11s)
+  expect tab.name_of(css(feather_in_list)) == "The magpie’s feather"
+  expect tab.count(css(".residents .feather")) == 1
+  tab.click("Close")
+  for _ in 0..2 {
+    expect tab.texts(css(".score")) == ["7 of 7"] and tab.count(css(".victory .feather")) == 1
+    expect tab.count(css(".secrets li")) == 6 and tab.count(css(".entry")) == 1
+    tab.reload()
+  }
+
+  for control in ["Start this crow over", "Give it back", "Crows"] { tab.click(control) }
+  expect tab.count(css(".feather")) == 0
+}
+
+test "there's no feather for a fox who asked the wren, and starting over brings a fresh offer" {
+  set_time_limit(3m)
+  tab = open_tab("/")
+  tab.click("Ask for a hint")
+  win_first_crow(tab)
+  expect tab.name_of(css(".wedges")) == "1 of 3 wedges" and tab.count(css(".gossip button")) == 0
+  expect tab.has_text(css(".offer"), "there’s no feather to win")
+  tab.click("Accept the dare")
+  expect tab.texts(css(".told p")) == [first_quirk]
+  call_by(tab, Crow.numbered(1).taste, 7)
+  expect tab.texts(css(".score")) == ["7 of 7"] and tab.count(css(".feather")) == 0
+
+  for control in ["Start this crow over", "Give it back"] { tab.click(control) }
+  expect picture(tab) == "Miss Pinfeather holds her cheese and eyes the fox."
+  win_first_crow(tab)
+  expect tab.has_text(css(".offer"), "to win a feather") and tab.count(css(".rounds")) == 0
+  expect not shows_rules(tab)
 }

@@ -68,6 +68,11 @@ pub fn win_over(crow: Crow) -> Win? {
   win_in(Notebook(crow.puzzle(), notes), notes.hints, par_for(crow.taste))
 }
 
+pub fn has_feather(crow: Crow) -> Bool {
+  notes = shown_notes(crow.number) else return false
+  notes.dare.earns_feather(crow.puzzle(), notes.hints)
+}
+
 // Returns false if the newest notes don't allow the move.
 fn make_move(crow: Crow, move: moves.Move) -> Bool {
   puzzle = crow.puzzle()

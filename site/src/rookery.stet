@@ -4,7 +4,7 @@ import ./art/crow { CrowFigure }
 import ./progress
 import ./rules/crows { Crow, residents }
 import ./travel
-import ./wedges { Wedges }
+import ./wedges { Prizes }
 
 // Every crow that the fox could call on.
 pub view Rookery(current: Int, on.choose) {
@@ -52,5 +52,5 @@ view Portrait(crow: Crow) {
     if @win is none { <g transform="translate(-88 -78)"><Cheese/></g> }
   </svg>
   <span class="name">{crow.name}</span>
-  <Wedges count={@win?.wedges else 0}/>
+  <Prizes wedges={@win?.wedges else 0} has_feather={progress.has_feather(crow)}/>
 }

@@ -1,16 +1,17 @@
 import ./diagram { Diagram }
+import ./progress
 import ./rules/crows { Crow }
 import ./rules/outline { longest_outlined, outline_of }
 import ./rules/score { Win, par_for }
 import ./travel
-import ./wedges { Wedges }
+import ./wedges { Prizes }
 import ./wording
 
 // The fox's reward. `children` come between his wedges and his diagram.
 pub view Victory(crow: Crow, win: Win, is_listening: Bool, on.start_over, children: view()) {
   <section class="victory">
     <header>
-      <Wedges count={win.wedges}/>
+      <Prizes wedges={win.wedges} has_feather={progress.has_feather(crow)}/>
       <hgroup>
         <h2>"The {crow.cheese} is yours!"</h2>
         <p class="reward">{wording.reward(win, par_for(crow.taste))}</p>

@@ -111,7 +111,7 @@ fn Search.untried_treasure(self, rival: Mixture) -> Proposal? {
         for word in choice { pending.push_back((said + [word], rest)) }
         if choice[0].kind != :treasure { continue }
         for word in Kind.treasure.words() {
-          slip = said + [word]
+          slip = (copy said) + [word]
           if choice.has(word) or @spoken.has(slip) { continue }
           if @disputed_by(rival, slip) is some(proposal) { return proposal }
         }
