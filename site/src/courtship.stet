@@ -34,6 +34,7 @@ pub view Courtship(crow: Crow) {
         crow={crow}
         mood={@game.mood}
         has_cheese={@game.win is none}
+        is_dared={@game.posed is not none}
         praise={@game.praise}
         word={@game.word}
       />

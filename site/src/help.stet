@@ -1,4 +1,4 @@
-import ./wedges { Wedges }
+import ./wedges { Feather, Wedges }
 
 pub view Help() {
   <div class="help">
@@ -36,6 +36,16 @@ pub view Help() {
         <dt><Wedges count={1}/></dt>
         <dd>"With the wren’s help"</dd>
       </dl>
+    </div>
+    <div class="dare">
+      <h3>"Take the magpie’s dare"</h3>
+      <p>
+        "After a win, a magpie dares you to foretell how the crow will take seven speeches. For each, call the word at which she’ll cut in, or that she’ll wait for more, or that it’s a whole compliment. Her three words don’t matter here."
+      </p>
+      <p>
+        "You can study her for as long as you like before you accept, and it costs no wedges. Her rules are shown when the dare ends, or if you give it up."
+      </p>
+      <p class="feathered"><Feather/>"All seven right earns a feather, unless you asked the wren."</p>
     </div>
   </div>
 }

@@ -113,3 +113,18 @@ test "there's no feather for a fox who asked the wren, and starting over brings 
   expect tab.has_text(css(".offer"), "to win a feather") and tab.count(css(".rounds")) == 0
   expect not shows_rules(tab)
 }
+
+test "the magpie comes into the picture with the win, and How to play tells of her" {
+  set_time_limit(2m)
+  tab = open_tab("/")
+  expect tab.count(css(".scene .pied")) == 0
+  win_first_crow(tab)
+  expect tab.count(css(".scene .pied")) == 1 and tab.count(css(".talking")) == 0
+  expect tab.attribute(css(".scene"), "aria-describedby") == "onlooker"
+  tab.click("Accept the dare")
+  pick_call(tab, :complete)
+  tab.click("Confirm my call")
+  expect tab.count(css(".talking")) == 1 and tab.count(css(".fox.preening")) == 0
+  tab.click("How to play")
+  expect tab.is_visible("Take the magpie’s dare")
+}
