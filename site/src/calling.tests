@@ -221,3 +221,24 @@ test "the whole dare can be played by keyboard on a phone, and the focus is neve
   expect tab.is_focused(css(".magpie")) and tab.name_of(css(".magpie")).starts_with("You foretold")
   expect not tab.overflows_horizontally(css("html"))
 }
+
+test "on a short phone, each speech and then the score come into view, and a tap makes a call" {
+  set_time_limit(3m)
+  tab = open_tab("/?crow=8")
+  tab.resize(390, 520)
+  store_notes(tab, 8, Notes { speeches: [spoken(eighth_win)] })
+  wait(2s)
+  tab.tap("Accept the dare")
+  for round in 0..=7 {
+    wait(1s)
+    (title, news) = (tab.bounding_box(css("#magpie-title")), tab.bounding_box(css(".narration")))
+    expect news.y >= -1.0 and title.y >= news.y + news.height and title.y < 300.0
+    if round == 7 { break }
+    tab.tap(css(".posed label:first-child input"))
+    tab.tap("Confirm my call")
+    tab.scroll_by("Skip", 0.0, 200.0)
+    tab.press("enter")
+  }
+
+  expect tab.texts(css(".score")) == ["0 of 7"]
+}

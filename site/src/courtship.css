@@ -46,6 +46,7 @@ aside {
   margin: -0.4rem;
   padding: 0.4rem;
   background: var(--paper);
+  box-shadow: 0 5px 5px -5px #5b3a1440;
 }
 
 .study { padding-top: 0.7rem; border-top: 1px solid var(--rule); }

@@ -12,6 +12,15 @@ const ordinals: List<Text> = ["first", "second", "third", "fourth", "fifth", "si
 // The second round, from the magpie's offer to the rules that the fox was up against. The focus
 // comes here whenever a control in it goes away.
 pub view Magpie(crow: Crow, game: visit) {
+  // On a phone, the last call may have been confirmed with the top of the dare out of view.
+  task show_what_comes_next {
+    run while game.notes.dare is :accepted(_)
+    restart on game.rounds.size
+
+    if game.posed is not none { Window.scroll_into_view("confirm-call") }
+    Window.scroll_into_view("magpie-title")
+  }
+
   <section
     class="magpie"
     aria-labelledby="magpie-title"
