@@ -42,9 +42,6 @@ h2, h3 {
 .page:has(.toast) { padding-bottom: 6rem; }
 html:has(.toast) { scroll-padding-bottom: 6rem; }
 
-/* After a win, the narration stays at the top of the window, and mustn't cover the focus. */
-html:has(.won) .desk * { scroll-margin-top: 4.5rem; }
-
 .masthead {
   display: flex;
   flex-wrap: wrap;

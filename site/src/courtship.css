@@ -49,6 +49,9 @@ aside {
   box-shadow: 0 5px 5px -5px #5b3a1440;
 }
 
+/* It mustn't cover whatever the page has scrolled to. */
+.won .desk :global(*) { scroll-margin-top: 4.5rem; }
+
 .study { padding-top: 0.7rem; border-top: 1px solid var(--rule); }
 
 .narration.offended { color: var(--refused); }

@@ -45,7 +45,9 @@ pub view Help() {
       <p>
         "You can study her for as long as you like before you accept, and it costs no wedges. Her rules are shown when the dare ends, or if you give it up."
       </p>
-      <p class="feathered"><Feather/>"All seven right earns a feather, unless you asked the wren."</p>
+      <p class="feathered">
+        <Feather/>"All seven right earns a feather, unless you asked the wren."
+      </p>
     </div>
   </div>
 }

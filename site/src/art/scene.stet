@@ -25,10 +25,14 @@ pub view Scene(crow: Crow, mood: Mood, has_cheese: Bool, is_dared: Bool, praise:
     <Wood sky={crow.sky}/>
     if not has_cheese {
       <desc id="onlooker">"A magpie has landed under the oak."</desc>
-      <g transform="translate(722 292)"><MagpieFigure is_talking={is_dared and word is not none}/></g>
+      <g transform="translate(722 292)">
+        <MagpieFigure is_talking={is_dared and word is not none}/>
+      </g>
     }
     <g transform="translate(660 182)"><CrowFigure hat={crow.hat} mood={mood} pride={@pride}/></g>
-    <g transform="translate(470 290)"><FoxFigure mood={if is_dared { :watching } else { mood }}/></g>
+    <g transform="translate(470 290)">
+      <FoxFigure mood={if is_dared { :watching } else { mood }}/>
+    </g>
     <g class="prize {if has_cheese { "held" } else { "dropped" }}">
       <g transform="translate(572 104)"><Cheese/></g>
     </g>
@@ -36,7 +40,10 @@ pub view Scene(crow: Crow, mood: Mood, has_cheese: Bool, is_dared: Bool, praise:
       <g class="murmur" transform="translate(508 44)"><Bubble key={mood} text={mood.murmur}/></g>
     }
     if word is some(spoken) {
-      <g class="flattery" transform={if is_dared { "translate(616 216)" } else { "translate(402 106)" }}>
+      <g
+        class="flattery"
+        transform={if is_dared { "translate(616 216)" } else { "translate(402 106)" }}
+      >
         <Bubble key={praise} text={spoken.text}/>
       </g>
     }
