@@ -13,7 +13,7 @@ pub view Calling(game: visit, speech: [Word]) {
     call = @picked else return
 
     // The choices are about to be disabled, and one of them may have the focus.
-    Window.focus("confirm-call")
+    if not @is_listening { Window.focus("confirm-call") }
     game.call(speech, call)
   }
 
