@@ -1,8 +1,8 @@
 // The other tastes that a crow might have, for all that her tiles show.
-import ./taste { Comparisons, Greeting, Pairing, Taste, Titles }
+import ./taste { Comparisons, Pairing, Taste, Titles }
 
 // Three habits bring words of their own. Listed and stacked comparisons both need just "and".
-pub spec fn have_same_tiles(one: Taste, other: Taste) -> Bool {
+pub fn have_same_tiles(one: Taste, other: Taste) -> Bool {
   (one.asides is none) == (other.asides is none)
     and (one.oaths is none) == (other.oaths is none)
     and (one.comparisons is :paired) == (other.comparisons is :paired)
@@ -13,16 +13,51 @@ pub spec fn have_same_tiles(one: Taste, other: Taste) -> Bool {
 pub fn mixtures_like(taste: Taste) -> List<Taste> {
   claim every other: Taste { result.has(other) == have_same_tiles(taste, other) }
 
-  Greeting.all
-    .map(greeting => Taste { ..taste, greeting })
-    .flat_map(it => ways_with_titles().map(titles => Taste { ..it, titles }))
-    .flat_map(it => joined_like(taste.comparisons).map(comparisons => Taste { ..it, comparisons }))
-    .flat_map(it => Pairing.all.map(treasures => Taste { ..it, treasures }))
-    .flat_map(it => paired_like(taste.asides).map(asides => Taste { ..it, asides }))
-    .flat_map(it => paired_like(taste.oaths).map(oaths => Taste { ..it, oaths }))
+  greetings_like(Taste { ..taste, greeting: :first })
+    + greetings_like(Taste { ..taste, greeting: :last })
+}
+
+// The mixtures like this one that have its greeting in the same place.
+fn greetings_like(taste: Taste) -> List<Taste> {
+  claim every other: Taste {
+    result.has(other) == (have_same_tiles(taste, other) and other.greeting == taste.greeting)
+  }
+
+  ways_with_titles().flat_map(titles => remarks_like(Taste { ..taste, titles }))
+}
+
+// The mixtures like this one that have its greeting and its titles.
+fn remarks_like(taste: Taste) -> List<Taste> {
+  claim every other: Taste {
+    result.has(other)
+      == (have_same_tiles(taste, other)
+        and other.greeting == taste.greeting
+        and other.titles == taste.titles)
+  }
+
+  joined_like(taste.comparisons)
+    .flat_map(comparisons => Pairing.all.flat_map(treasures => nestings_like(Taste {
+      ..taste,
+      comparisons,
+      treasures,
+    })))
+}
+
+// The mixtures like this one that differ only in how they pair their asides and oaths.
+fn nestings_like(taste: Taste) -> List<Taste> {
+  claim every other: Taste {
+    result.has(other)
+      == (have_same_tiles(taste, other)
+        and other == Taste { ..taste, asides: other.asides, oaths: other.oaths })
+  }
+
+  paired_like(taste.asides)
+    .flat_map(asides => paired_like(taste.oaths).map(oaths => Taste { ..taste, asides, oaths }))
 }
 
 fn ways_with_titles() -> List<Titles> {
+  claim every titles: Titles { result.has(titles) }
+
   [Titles.unlimited, :two_each, :one_for_two] + Pairing.all.map(pairing => Titles.one_each(pairing))
 }
 
@@ -31,6 +66,8 @@ fn joined_like(comparisons: Comparisons) -> List<Comparisons> {
 }
 
 fn paired_like(habit: Pairing?) -> List<Pairing?> {
+  claim every other: Pairing? { result.has(other) == ((other is none) == (habit is none)) }
+
   if habit is none { [none] } else { Pairing.all.map(pairing => some(pairing)) }
 }
 

@@ -1,11 +1,13 @@
 // Everything that the fox can do to a crow's notes, short of starting over. A tab may be behind the
 // times, so each move is tried on the newest notes, and may be refused.
 import random
-import ./dare { Trial }
-import ./listening { Verdict }
+import ./dare { Dare, Trial }
+import ./listening { Verdict, judge }
+import ./mixtures { have_same_tiles }
 import ./notebook { Notebook, Notes }
-import ./posing { pose }
+import ./posing { pins_down, pose }
 import ./puzzle { Puzzle }
+import ./score { Win, win_in }
 import ./taste { Taste }
 import ./words { Word }
 
@@ -18,6 +20,45 @@ pub type Move =
   | surrender
 
 pub fn play(puzzle: Puzzle, taste: Taste, edit notes: Notes, move: Move) -> Bool {
+  spec before = old notes
+  spec was_won = any speech in before.speeches { puzzle.is_won_by(speech) }
+  claim result or identical(notes, before)
+
+  // The notebook only grows, and only by the fox's own speeches outside a dare.
+  claim notes.speeches.size >= before.speeches.size
+    and notes.speeches[..before.speeches.size] == before.speeches
+  claim if move is :speech(speech) {
+    result == not before.dare.is_under_way() and if result { notes.speeches.has(speech) }
+  } else {
+    notes.speeches == before.speeches
+  }
+
+  // The wren tells no more after a win.
+  claim notes.hints == before.hints + if move is :hint and not was_won { 1 } else { 0 }
+
+  // A dare begins just when a winner accepts it, and pins her down.
+  claim if move is :acceptance(_) { result == (was_won and before.dare is :unanswered) }
+  claim if move is :acceptance(_) and result {
+    notes.dare is :accepted(trial) and trial.calls.is_empty() and pins_down(trial.speeches, taste)
+  }
+
+  // A call is taken only for the first speech that has none, and leaves the earlier calls alone.
+  claim if move is :call(speech, verdict) and before.dare is :accepted(trial) {
+    result == (trial.calls.size < 7 and trial.speeches[trial.calls.size] == speech)
+      and if result {
+        notes.dare is :accepted(after)
+          and after.speeches == trial.speeches
+          and after.calls == trial.calls + [verdict]
+      }
+  }
+
+  // Nothing else changes a dare but giving it up, and nothing at all once it's over.
+  claim if move is :surrender { result == (was_won and not before.dare.is_over()) }
+  claim if move is :surrender and result { notes.dare is :given_up }
+  claim if move is :speech(_) | :hint or before.dare.is_over() {
+    identical(notes.dare, before.dare)
+  }
+
   if not is_allowed(puzzle, notes, move) { return false }
   match move {
     :speech(speech) => notes.record(speech)
@@ -47,4 +88,38 @@ fn is_allowed(puzzle: Puzzle, notes: Notes, move: Move) -> Bool {
 
 fn is_won(puzzle: Puzzle, notes: Notes) -> Bool {
   notes.speeches.any(speech => puzzle.hear(speech) is :won)
+}
+
+// Whatever the fox does after a win, he keeps its wedges, its count and its speech.
+pub proof fn a_win_stands(puzzle: Puzzle, taste: Taste, notes: Notes, move: Move, par: Int) {
+  claim if wins_around(puzzle, taste, notes, move, par) returns (before, after) {
+    before is none or after == before
+  }
+}
+
+// The win before a move, and after it. Only the proof uses this.
+fn wins_around(
+  puzzle: Puzzle,
+  taste: Taste,
+  take notes: Notes,
+  move: Move,
+  par: Int,
+) -> (Win?, Win?) {
+  before = win_in(Notebook(puzzle, notes), notes.hints, par)
+  _ = play(puzzle, taste, edit notes, move)
+  (before, win_in(Notebook(puzzle, notes), notes.hints, par))
+}
+
+// Whether a fox who calls every speech by `belief` would earn the feather. Only the proof uses
+// this.
+fn is_earned_by(belief: Taste, puzzle: Puzzle, taste: Taste, speeches: [List<Word>]) -> Bool {
+  require speeches.size == 7
+  spec is_her_dare = identical(puzzle.grammar, taste.grammar()) and pins_down(speeches, taste)
+
+  // No mixture but hers gets all seven right.
+  claim if is_her_dare and have_same_tiles(taste, belief) { result == (belief == taste) }
+
+  grammar = belief.grammar()
+  trial = Trial { speeches, calls: speeches.map(speech => judge(grammar, speech)) }
+  Dare.accepted(trial).earns_feather(puzzle, 0)
 }

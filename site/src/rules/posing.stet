@@ -26,13 +26,7 @@ pub fn pose(taste: Taste, notebook: Notebook, edit rng: Rng) -> List<List<Word>>
   claim any speech in result { judge(taste.grammar(), speech) is :unfinished }
   claim any speech in result { judge(taste.grammar(), speech) is :complete }
 
-  // None is gibberish.
-  claim every speech in result {
-    any other: Taste {
-      have_same_tiles(taste, other) and other.grammar().can_finish(speech)
-    }
-  }
-
+  claim every speech in result { makes_sense(speech, taste) }
   claim pins_down(result, taste)
 
   search = Search(taste, notebook)
@@ -43,6 +37,13 @@ pub fn pose(taste: Taste, notebook: Notebook, edit rng: Rng) -> List<List<Word>>
   }
 
   panic("the magpie found no fair dare")
+}
+
+// Whether some mixture would listen to the end of this speech.
+spec fn makes_sense(speech: [Word], taste: Taste) -> Bool {
+  any other: Taste {
+    have_same_tiles(taste, other) and other.grammar().can_finish(speech)
+  }
 }
 
 // Whether every other mixture would answer at least one of these speeches differently.
@@ -57,25 +58,39 @@ pub spec fn pins_down(speeches: [List<Word>], taste: Taste) -> Bool {
 }
 
 fn is_fair(taste: Taste, proposals: [Proposal]) -> Bool {
-  grammar = taste.grammar()
-  mixtures = mixtures_like(taste)
   speeches = proposals.map(it => it.speech)
-  answers = speeches.map(speech => judge(grammar, speech))
   speeches.size == dare_size
     and Set.of(speeches).size == dare_size
     and speeches.all(speech => speech.size <= longest_posed)
-    and answers.any(answer => answer is :interrupted(_))
-    and answers.has(:unfinished)
-    and answers.has(:complete)
-    and proposals.all(it => mixtures.has(it.listener) and hears_out(it.listener, it.speech))
-    and mixtures.all(other => other == taste or not gives(other.grammar(), speeches, answers))
+    and get_every_answer(taste.grammar(), speeches)
+    and proposals.all(it => has_listener(taste, it.speech, it.listener))
+    and rule_out_others(taste, speeches)
 }
 
-fn hears_out(taste: Taste, speech: [Word]) -> Bool {
-  judge(taste.grammar(), speech) is not :interrupted(_)
+fn get_every_answer(grammar: Grammar, speeches: [List<Word>]) -> Bool {
+  speeches.any(speech => judge(grammar, speech) is :interrupted(_))
+    and speeches.any(speech => judge(grammar, speech) is :unfinished)
+    and speeches.any(speech => judge(grammar, speech) is :complete)
+}
+
+fn has_listener(taste: Taste, speech: [Word], listener: Taste) -> Bool {
+  claim if result { makes_sense(speech, taste) }
+
+  have_same_tiles(taste, listener) and judge(listener.grammar(), speech) is not :interrupted(_)
+}
+
+fn rule_out_others(taste: Taste, speeches: [List<Word>]) -> Bool {
+  claim if result { pins_down(speeches, taste) }
+
+  grammar = taste.grammar()
+  answers = speeches.map(speech => judge(grammar, speech))
+  mixtures_like(taste).all(other => other == taste or not gives(other.grammar(), speeches, answers))
 }
 
 fn gives(grammar: Grammar, speeches: [List<Word>], answers: [Verdict]) -> Bool {
+  require answers.size == speeches.size
+  claim result or any at in 0..speeches.size { judge(grammar, speeches[at]) != answers[at] }
+
   for at, speech in speeches {
     if judge(grammar, speech) != answers[at] { return false }
   }
