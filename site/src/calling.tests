@@ -242,3 +242,13 @@ test "on a short phone, each speech and then the score come into view, and a tap
 
   expect tab.texts(css(".score")) == ["0 of 7"]
 }
+
+test "a seventh call stands, even if the fox asks to give up while she's listening to it" {
+  set_time_limit(2m)
+  tab = open_dare(1, first_win)
+  call_by(tab, taste_of(1), 6)
+  pick_call(tab, plain_verdict(taste_of(1), posed(tab)))
+  for control in ["Confirm my call", "Give up"] { tab.click(control) }
+  if each(true, false) { tab.click("Give up the dare") } else { wait(11s) }
+  expect not tab.is_visible("Give up the dare") and tab.texts(css(".score")) == ["7 of 7"]
+}

@@ -1,5 +1,5 @@
 import test_tabs { BrowserTab, TabStorageArea, css, open_blank_tab, open_tab, wait }
-import ./playing { say, win_first_crow }
+import ./playing { first_win, make_call, open_dare, posed, say, win_first_crow }
 import ./rules/words { write }
 
 with test_tabs
@@ -34,6 +34,15 @@ test "whatever the fox has done, a killed browser gives back the same notebook a
   before = tab.texts(record)
   kill_and_reopen(tab)
   expect tab.texts(record) == before
+}
+
+test "a dare and its calls outlast a browser that's killed" {
+  set_time_limit(2m)
+  tab = open_dare(1, first_win)
+  make_call(tab, :interrupted(1))
+  before = (posed(tab), tab.texts(css(".rounds")))
+  kill_and_reopen(tab)
+  expect (posed(tab), tab.texts(css(".rounds"))) == before
 }
 
 test "the first version's notes are carried on, and one that's given back doesn't return" {

@@ -152,9 +152,9 @@ pub helper visit(crow: Crow) {
     progress.give_up_dare(crow)
   }
 
-  // If another tab starts her over, the question is no longer about this dare.
+  // The dare may end while the question is open, or another tab may start her over.
   task withdraw_question {
-    run while @win is none
+    run while @win is none or @notes.dare.is_over()
 
     offer_to_give_up.stop()
   }
