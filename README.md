@@ -12,6 +12,13 @@ It's a web page written in Stet, whose pages are experimental. It has only been 
     stet prove          # proves the claims
     stet release        # writes the site to site/dist
 
+## An open question
+
+Should the magpie be allowed to repeat a refused opening when nothing else will pin a crow down? If
+her greeting comes last and she's particular about treasures, there may be only a few hundred ways to
+reach a wrong one in 24 words (441 for some crows), and a notebook can hold them all. The two rules
+then clash. For now she's still pinned down, and one speech begins with an opening that she refused.
+
 ## Playing
 
 - Click tiles or type words, and press **Speak**. In your speech, click a tile to remove it, drag it
@@ -59,7 +66,8 @@ It's a web page written in Stet, whose pages are experimental. It has only been 
   most 24 words, and get each of the three answers. A *mixture* is any combination of the game's
   habits that gives her tiles. Some mixture would listen to the end of each speech, and every mixture
   but hers would answer at least one differently.
-- None of the seven is in the notebook, or begins with an opening that you've seen her refuse.
+- None of the seven is in the notebook. Nor does one begin with an opening that you've seen her refuse,
+  unless the magpie's search finds no other way to pin her down, as in the open question above.
 - Her seventh answer brings your score and her rules. All seven right earns a feather, unless you
   asked the wren. Starting a crow over erases her dare and her feather too.
 
@@ -84,20 +92,28 @@ grammar that the program can hold, and speeches of any length:
 | A word of the draft is marked as heard, or as refused, exactly if the notebook shows her taking it that way after the same opening. The words after a refused one are marked as wasted. | `Notebook.precedent`, `Precedent.mark` |
 | An opening that's marked as heard can still be finished, and one that's marked as refused can't. | `Notebook.precedent` |
 | The tiles to strike out are exactly those that she has refused where the next tile would land. None of them could lead to a compliment there. | `Notebook.refused_after`, `Draft.add` |
+| The magpie's seven speeches are all different, have at most 24 words, and get each of the three answers. Some mixture would listen to the end of each, and every other mixture answers at least one differently. The search isn't proved: this is checked on every call. | `pose`, `mixtures_like` |
+| The right call is the answer that she'd give you for that speech, whatever the required words. | `Round.new`, `Dare.rounds` |
+| The feather takes seven right calls and no hints. Calling by her own mixture earns it, and calling by any other doesn't. | `Dare.earns_feather`, `is_earned_by` |
+| A dare begins only when a winner accepts it, and only once. A call is taken only for the first speech that has none, and leaves the speeches and the earlier calls alone. No speech enters the notebook while it's under way, and no move changes it once it's over. | `play` |
+| No speech, hint, acceptance, call or giving up changes a win's wedges, count or speech. | `a_win_stands` |
 | Left and Right go to the nearest gap on their side, from a gap or from a tile that's picked out. They stop at the ends, and change no tile. Picking out the refused tile is only tested. | `Draft.step_left`, `Draft.step_right` |
 
 **Where the proofs stop.** They're about calls that return, and don't rule out a panic. They start
-from a grammar, and say nothing about whether it's the right one for a taste. They end at the values
-that rules/ hands to the page. Of the page, it's proved that whatever it gives to
-`progress.record_speech` came from `Entry.spoken`, that it calls `progress.forget` only after a yes,
-and that it never outlines a speech that's too long. Those rest on Stet's experimental model of
-pages. They don't say that a speech is saved at all, which crow's notes are changed, or that
-progress.stet has no other way to change them.
+from a grammar, and say nothing about whether it's the right one for a taste. The dare's take it on
+trust that every taste has a grammar, and that `have_same_tiles` says which give the same tiles.
+They end at the values that rules/ hands to the page. Of the page, it's proved that whatever it
+gives to `progress.record_speech` came from `Entry.spoken`, that it calls `progress.forget` and
+`progress.give_up_dare` only after a yes, and that it never outlines a speech that's too long. Those
+rest on Stet's experimental model of pages. They don't say that a speech is saved at all, which
+crow's notes are changed, or that progress.stet has no other way to change them.
 
 These are **checked at run time**, each time a crow's puzzle is made, and the page panics if one fails:
 
 - Her grammar has no dead end, left recursion, empty rule or empty choice of words.
 - The search finds a puzzle within 20,000 derivations.
+
+Likewise, accepting a dare panics if the magpie finds no fair seven in 200 attempts.
 
 These are **only tested**:
 
@@ -111,10 +127,17 @@ These are **only tested**:
   crows, the daily ones from 2027 to 2056, and 1,000 others.
 - A puzzle is found for each pinned crow, and each sort of wild crow finds at least 40 within the
   search's limit. All 99,999,999 numbers found theirs in one native run, which is too slow for a test.
-- The page gives the rules the right crow, notes, draft and par, and shows what they answer.
-- The browser's storage gives back the notes and the drafts, including a game from the first version.
+- The mixtures that the dare counts are those whose grammars give her tiles, and its speeches use only
+  those tiles.
+- The magpie finds a fair dare, as the plain crow sees it, for each resident and about 130 other
+  mixtures. One run, too slow for a test, did so for all 11,520.
+- The dare's speeches are new to the notebook, even one of over 2,000 speeches that leaves just one
+  wrong treasure untried. Each answer turns up at each of the seven places.
+- The page gives the rules the right crow, notes, draft, call and par, and shows what they answer. It
+  hides her rules until the dare is over, and a tab that's behind the times can't go around the rules.
+- The browser's storage gives back the notes, dares and drafts, including a game from the first version.
   The tests stand in for a killed browser by wiping the areas that one can lose.
-- Nothing in a tab shows a speech's result while she's listening to it.
+- Nothing in a tab shows the result of a speech or a call while she's listening to it.
 - No move sets aside a save that can't be read without the notice.
 - Starting over erases only the game that the player was asked about.
 - Par, typing, the suggested openers, the diagram, and every edit of the draft but adding a word and
@@ -122,13 +145,16 @@ These are **only tested**:
 
 Tests play the sounds, but nothing checks how they sound. Nor can they read styles, so they take the
 diagram's font size on trust, and can't tell that only one suggestion looks highlighted. Par hasn't
-been tried on players.
+been tried on players. The dare is tested by keyboard, by touch and by its controls' names, but not
+with a real screen reader. Accepting was timed by hand in Chromium, at up to 0.5 seconds for a crow
+with 4,000 mixtures, and 0.7 with a notebook of 2,000 speeches. With the processor slowed four
+times, that crow took 1 to 2 seconds.
 
 ## The code
 
 | In site/src | |
 |-|-|
-| rules/ | The rules, with no vars or views. Start with grammar, listening, taste and puzzle. |
+| rules/ | The rules, with no vars or views. Start with grammar, listening, taste and puzzle. The second round is in dare, moves and posing. |
 | visit, progress, travel | The state: one crow's game, what's saved, and which crow is showing. |
 | art/ | The SVG picture. |
 | The rest | Mostly views, each with its own style sheet. |
@@ -137,6 +163,6 @@ A crow's number decides her taste and her required words, and saved speeches are
 change to the rules' order or to the random draws changes people's puzzles. crows.tests fails if so.
 
 It uses Stet's look, icons, dialog, combobox, toasts, tooltips and extra/sortable. It leaves out
-extra/data_table, since the notebook is a list of sentences with nothing to sort or filter;
-shortcuts, since its few keys belong to one field; and extra/zoomable, since it would open with the
-whole diagram shrunk to fit.
+extra/data_table, since the notebook and the dare's calls are lists of sentences with nothing to
+sort or filter; shortcuts, since its few keys belong to one field; and extra/zoomable, since it
+would open with the whole diagram shrunk to fit.
