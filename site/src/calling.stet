@@ -34,7 +34,7 @@ pub view Calling(game: visit, speech: [Word]) {
         }
       </div>
       <div class="endings">
-        for call in [Verdict.unfinished, :complete] key call == :complete {
+        for at, call in [Verdict.unfinished, :complete] key at {
           <label>
             <Choice speech={speech} call={call} picked={edit @picked}/>
             {wording.foretelling(speech, call)}
