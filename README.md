@@ -100,8 +100,8 @@ grammar that the program can hold, and speeches of any length:
 | Left and Right go to the nearest gap on their side, from a gap or from a tile that's picked out. They stop at the ends, and change no tile. Picking out the refused tile is only tested. | `Draft.step_left`, `Draft.step_right` |
 
 **Where the proofs stop.** They're about calls that return, and don't rule out a panic. They start
-from a grammar, and say nothing about whether it's the right one for a taste. The dare's take it on
-trust that every taste has a grammar, and that `have_same_tiles` says which give the same tiles.
+from a grammar, and say nothing about whether it's the right one for a taste. Those of the dare
+assume that every taste has a grammar, and that `have_same_tiles` says which give the same tiles.
 They end at the values that rules/ hands to the page. Of the page, it's proved that whatever it
 gives to `progress.record_speech` came from `Entry.spoken`, that it calls `progress.forget` and
 `progress.give_up_dare` only after a yes, and that it never outlines a speech that's too long. Those

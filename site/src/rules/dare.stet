@@ -31,7 +31,11 @@ pub fn Dare.next_speech(self) -> List<Word>? {
   trial.speeches.get(trial.calls.size)
 }
 
-pub fn Dare.is_under_way(self) -> Bool { @next_speech() is not none }
+pub fn Dare.is_under_way(self) -> Bool {
+  claim result == (self is :accepted(trial) and trial.calls.size < 7)
+
+  @next_speech() is not none
+}
 
 // Her rules are hidden until this is true.
 pub fn Dare.is_over(self) -> Bool {

@@ -43,6 +43,7 @@ pub fn play(puzzle: Puzzle, taste: Taste, edit notes: Notes, move: Move) -> Bool
   }
 
   // A call is taken only for the first speech that has none, and leaves the earlier calls alone.
+  claim if move is :call(_, _) and before.dare is not :accepted(_) { not result }
   claim if move is :call(speech, verdict) and before.dare is :accepted(trial) {
     result == (trial.calls.size < 7 and trial.speeches[trial.calls.size] == speech)
       and if result {
