@@ -14,10 +14,10 @@ It's a web page written in Stet, whose pages are experimental. It has only been 
 
 ## An open question
 
-Should the magpie be allowed to repeat a refused opening when nothing else will pin a crow down? If
-her greeting comes last and she's particular about treasures, there may be only a few hundred ways to
-reach a wrong one in 24 words (441 for some crows), and a notebook can hold them all. The two rules
-then clash. For now she's still pinned down, and one speech begins with an opening that she refused.
+Should she take a mumble where the only tile that fits is one of her three words, as in "your voice is
+darker than mumble" at crow 3? For now she does, since she takes it for any tile that suits her. "It
+never stands in for one of her three words" is read as being about the win: that's a proper compliment,
+but she still longs to hear "midnight".
 
 ## Playing
 
@@ -50,6 +50,19 @@ then clash. For now she's still pinned down, and one speech begins with an openi
 - Saving has a limit: if two tabs save within a few milliseconds, one change may be lost, even a
   winning speech or a call.
 
+## The mumble
+
+- At every crow, the tray ends with a blank tile, "mumble". She takes it for any one of her tiles that
+  suits her. It stands for exactly one word, and the page never says which.
+- It never counts as one of her three words. Otherwise a speech with it wins and scores like any other.
+- It's clicked, typed, moved and removed like any tile, also when studying. It's the last suggestion,
+  so "m" still gives "midnight". The magpie and the wren never use it.
+- A speech can hold one, and while yours does, the tile is disabled. A second that's typed or pasted
+  stays in the field with whatever follows it, and the page says why. Once the first is gone, whatever
+  finishes a typed word takes that text too. A mumble that she has just refused can be typed over.
+- The notebook, the marks and the diagram treat it as a word of its own. So what she made of a mumble
+  marks no other word, and no arch begins or ends at one.
+
 ## The magpie's dare
 
 - After a win, the magpie dares you to foretell how the crow will take seven speeches. You can accept,
@@ -60,6 +73,7 @@ then clash. For now she's still pinned down, and one speech begins with an openi
 - For each speech, you call the word at which the crow will cut in, or that she'll wait for more, or
   that it's a whole compliment. The required words don't matter. A call counts once it's confirmed,
   but that tab shows no result until she answers. You get one call at each speech, in whichever tab.
+- The line that says how a call went is green if it was right and red if it was wrong, whatever her answer.
 - The speeches so far stay readable, with your calls and her answers, but don't enter the notebook.
   Giving up, which you can do until the seventh call is confirmed, takes them away with the dare.
 - The seven are drawn at random when you accept. They're all different, use only her tiles, have at
@@ -67,7 +81,8 @@ then clash. For now she's still pinned down, and one speech begins with an openi
   habits that gives her tiles. Some mixture would listen to the end of each speech, and every mixture
   but hers would answer at least one differently.
 - None of the seven is in the notebook. Nor does one begin with an opening that you've seen her refuse,
-  unless the magpie's search finds no other way to pin her down, as in the open question above.
+  except that the magpie may repeat such an opening when nothing else pins the crow down. If her greeting
+  comes last, there may be only 441 ways to reach a wrong treasure, and a notebook can hold them all.
 - Her seventh answer brings your score and her rules. All seven right earns a feather, unless you
   asked the wren. Starting a crow over erases her dare and her feather too.
 
