@@ -1,7 +1,7 @@
 import test_tabs { BrowserTab, css, open_tab, role, wait }
 import ./playing {
-  call_by, eighth_win, first_win, make_call, narration, open_dare, pick_call, picture, posed, say,
-  spoken, store_notes,
+  call_by, eighth_win, first_win, make_call, narration, narration_color, open_dare, pick_call,
+  picture, posed, say, spoken, store_notes,
 }
 import ./rules/crows { Crow }
 import ./rules/notebook { Notes }
@@ -50,6 +50,31 @@ test "a call that's one word out is wrong, but the dare goes on to the score and
 
   say(tab, "O Crow")
   expect tab.count(css(".entry")) == 2 and tab.texts(css(".score")) == ["6 of 7"]
+}
+
+// Every dare gets each of the three answers, so this sees each called rightly and wrongly.
+test "a right call is green and a wrong one red, but the fox's own speeches keep their colors" {
+  set_time_limit(3m)
+  (is_right, color) = each((true, "green"), (false, "red"))
+  tab = open_dare(1, first_win)
+  expect narration_color(tab) == "plain"
+  for round in 0..7 {
+    right = plain_verdict(taste_of(1), posed(tab))
+    pick_call(tab, if is_right { right } else { wrong_call(right) })
+    tab.click("Confirm my call")
+    expect narration_color(tab) == "plain"
+    tab.click("Skip")
+    expect narration_color(tab) == color
+    if round == 3 {
+      tab.reload()
+      expect narration_color(tab) == color
+    }
+  }
+
+  for (text, own) in [("Crow", "red"), ("O", "plain"), ("O Crow", "green"), (first_win, "green")] {
+    say(tab, text)
+    expect narration_color(tab) == own
+  }
 }
 
 test "a fox who's mistaken about one habit gets a call wrong" {

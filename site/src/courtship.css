@@ -54,8 +54,8 @@ aside {
 
 .study { padding-top: 0.7rem; border-top: 1px solid var(--rule); }
 
-.narration.offended { color: var(--refused); }
-.narration.pleased, .narration.singing { color: var(--heard); }
+.narration.offended, .narration.wrong-call { color: var(--refused); }
+.narration.pleased, .narration.singing, .narration.right-call { color: var(--heard); }
 
 /* Two lines are kept for the narration, so that the tiles don't move under a finger. */
 @container (max-width: 40rem) {

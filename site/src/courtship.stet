@@ -40,7 +40,7 @@ pub view Courtship(crow: Crow) {
       />
       <Plaque crow={crow} required={@game.puzzle.required} speech={@game.ticked}/>
       <div class="desk" tabindex="-1">
-        <p class="narration {@game.mood.name}" role="status">{@game.narration}</p>
+        <p class="narration {@game.tone}" role="status">{@game.narration}</p>
         if @game.win is some(win) {
           <Victory
             crow={crow}

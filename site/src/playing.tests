@@ -23,6 +23,18 @@ pub fn draft(tab: BrowserTab) -> Text { tab.texts(css(".speech-line .tile")).joi
 pub fn narration(tab: BrowserTab) -> Text { tab.texts(css(".narration")).join("") }
 pub fn picture(tab: BrowserTab) -> Text { tab.name_of(css(".scene")) }
 
+// Tests can't read styles, so these classes are from courtship.css.
+pub fn narration_color(tab: BrowserTab) -> Text {
+  is_red = tab.count(css(".narration.offended, .narration.wrong-call")) == 1
+  is_green = tab.count(css(".narration.pleased, .narration.singing, .narration.right-call")) == 1
+  match (is_red, is_green) {
+    (true, true) => "both"
+    (true, false) => "red"
+    (false, true) => "green"
+    (false, false) => "plain"
+  }
+}
+
 pub const first_win = "O elegant peerless Crow Duchess Empress your gaze is darker than midnight"
 
 pub fn win_first_crow(tab: BrowserTab) { say(tab, first_win) }

@@ -98,6 +98,12 @@ pub helper visit(crow: Crow) {
     :dared(_) => wording.dare_so_far(@rounds)
   }
 
+  // The narration takes its color from her mood, except that news of a call takes it from the call.
+  pub live tone: Literal = match @shown {
+    :dared(some(round)) => if round.is_right() { "right-call" } else { "wrong-call" }
+    else => @mood.name
+  }
+
   pub fn mark(at: Int) -> Mark {
     if @saying is some(heard) { Precedent { heard }.mark(at) } else { @precedent.mark(at) }
   }
