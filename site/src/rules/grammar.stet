@@ -18,7 +18,11 @@ pub type Phrase =
   | vow
   | speech
 
-pub type Choice = List<Word> where it.size > 0
+// No rule asks for a mumble, so no speech that's derived has one.
+pub type Choice = List<Word> where it.size > 0 and not it.has(:mumble)
+
+// Being vain, she takes a mumble for whichever of these words suits her.
+pub fn fits(word: Word, choice: [Word]) -> Bool { word == :mumble or choice.has(word) }
 
 pub type Symbol = one_of(Choice) | phrase(Phrase) | maybe(Phrase)
 
@@ -72,14 +76,14 @@ pub spec fn names(symbols: [Symbol], word: Word) -> Bool {
   any symbol in symbols { symbol is :one_of(choice) and choice.has(word) }
 }
 
-// Whether the rules can rewrite these symbols into exactly these words.
+// Whether the rules can rewrite these symbols into exactly these words, where a mumble is any one.
 pub spec fn Grammar.derives(self, symbols: [Symbol], speech: [Word]) -> Bool {
   decreases (speech.size, if symbols.size > 0 { rank(symbols[0]) } else { 0 }, symbols.size)
 
   if symbols.size == 0 { return speech.size == 0 }
   rest = symbols[1..]
   match symbols[0] {
-    :one_of(choice) => speech.size > 0 and choice.has(speech[0]) and @derives(rest, speech[1..])
+    :one_of(choice) => speech.size > 0 and fits(speech[0], choice) and @derives(rest, speech[1..])
     :phrase(phrase) => any rule in @rules {
       rule.phrase == phrase and @derives(rule.body + rest, speech)
     }

@@ -1,7 +1,7 @@
 // How a crow listens. She keeps every way in which the speech might still go on, and each word
 // strikes out those that it doesn't fit. She interrupts when none is left.
 import json { Json }
-import ./grammar { Ending, Grammar, Symbol, has_way_out, rank }
+import ./grammar { Ending, Grammar, Symbol, fits, has_way_out, rank }
 import ./lemmas
 import ./words { Word }
 
@@ -77,7 +77,7 @@ fn advance(grammar: Grammar, hope: [Symbol], word: Word) -> List<Hope> {
   if hope.is_empty() { return [] }
   rest = hope[1..]
   match hope[0] {
-    :one_of(choice) => if choice.has(word) { [rest] } else { [] }
+    :one_of(choice) => if fits(word, choice) { [rest] } else { [] }
     :maybe(phrase) => {
       insisted: Hope = [Symbol.phrase(phrase)] + rest
       advance(grammar, rest, word) + advance(grammar, insisted, word)

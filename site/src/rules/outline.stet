@@ -1,5 +1,5 @@
 // The structure of an accepted speech, for drawing. Nothing here affects who wins.
-import ./grammar { Grammar, Phrase, Rule, Symbol }
+import ./grammar { Grammar, Phrase, Rule, Symbol, fits }
 import ./words { Kind, Word }
 
 // Both of these give positions in the speech. A tie joins a word to one that answers it.
@@ -19,9 +19,12 @@ pub fn outline_of(grammar: Grammar, speech: [Word]) -> Outline? {
   readings.first_where(reading => reading.end == speech.size)?.outline
 }
 
-// One way to read the words up to `end`. `own_words` has the positions of those that the current
-// rule names itself, and doesn't leave to a phrase inside it.
-data Reading { end: Int, own_words: List<Int> = [], outline: Outline = Outline {} }
+// One way to read the words up to `end`. `own_words` has those that the current rule names itself,
+// and doesn't leave to a phrase inside it.
+data Reading { end: Int, own_words: List<Role> = [], outline: Outline = Outline {} }
+
+// A word's position, and the kind that its rule wants there, which a mumble doesn't show.
+data Role { at: Int, kind: Kind }
 
 fn read_phrase(grammar: Grammar, phrase: Phrase, speech: [Word], start: Int) -> List<Reading> {
   grammar.rules
@@ -36,7 +39,9 @@ fn read_rule(grammar: Grammar, rule: Rule, speech: [Word], start: Int) -> List<R
   }
 
   for edit reading in readings {
-    reading.outline.ties += ties_among(reading.own_words, speech)
+    // A mumble is tied to nothing, since a tie could give away which word it stands for.
+    reading.outline.ties += ties_among(reading.own_words)
+      .filter(tie => speech[tie.opener] != :mumble and speech[tie.closer] != :mumble)
     reading.outline.spans.push(Span { phrase: rule.phrase, first: start, last: reading.end - 1 })
   }
 
@@ -48,10 +53,10 @@ fn read_on(grammar: Grammar, symbol: Symbol, speech: [Word], so_far: Reading) ->
   at = so_far.end
   match symbol {
     :one_of(choice) => {
-      if at == speech.size or not choice.has(speech[at]) { return [] }
+      if at == speech.size or not fits(speech[at], choice) { return [] }
       var next = copy so_far
       next.end += 1
-      next.own_words.push(at)
+      next.own_words.push(Role { at, kind: choice[0].kind })
       [next]
     }
     :maybe(phrase) => [copy so_far] + read_on(grammar, :phrase(phrase), speech, so_far)
@@ -65,13 +70,15 @@ fn Reading.then(self, inner: Reading) -> Reading {
   Reading { ..self, end: inner.end, outline: Outline { ties, spans } }
 }
 
-fn ties_among(positions: [Int], speech: [Word]) -> List<Tie> {
+fn ties_among(roles: [Role]) -> List<Tie> {
   var ties = List<Tie>()
-  for place, opener in positions {
+  for place, opener in roles {
     // A word that answers another opens nothing itself, even if it's the same word, as "far" is.
-    if ties.any(tie => tie.closer == opener) { continue }
-    for closer in positions[place + 1..] {
-      if answer_to(speech[opener].kind) == speech[closer].kind { ties.push(Tie { opener, closer }) }
+    if ties.any(tie => tie.closer == opener.at) { continue }
+    for closer in roles[place + 1..] {
+      if answer_to(opener.kind) == closer.kind {
+        ties.push(Tie { opener: opener.at, closer: closer.at })
+      }
     }
   }
 

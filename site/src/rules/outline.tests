@@ -34,3 +34,23 @@ test "a speech has an outline exactly when she accepts it" (taste: Taste, seed: 
   speech[rng.below(speech.size)] = stray
   expect (outline_of(grammar, speech) is not none) == (judge(grammar, speech) == :complete)
 }
+
+test "a mumble is tied to nothing, and leaves the rest of the outline as it was" (
+  taste: Taste,
+  seed: u16,
+) {
+  var rng = random.new(seed)
+  grammar = taste.grammar()
+  speech = derive(grammar, 40, edit rng) else return
+  clear = outline_of(grammar, speech) else panic("not accepted")
+  for at in 0..speech.size {
+    untouched = clear.ties.filter(tie => tie.opener != at and tie.closer != at)
+    expect outline_of(grammar, speech[..at] + [Word.mumble] + speech[at + 1..])
+      == Outline { ..clear, ties: untouched }
+  }
+}
+
+test "the two that answer a mumbled far aren't tied to each other" {
+  text = "your gaze is mumble darker than honey yet far far darker than honey"
+  expect ties(Taste { comparisons: :doubled }, text) == [(4, 6), (10, 12)]
+}

@@ -26,7 +26,21 @@ pub fn suits(pairing: Pairing, opener: Int, closer: Int) -> Bool {
   }
 }
 
+// She tries every word in a mumble's place, and goes by the one that suits her best.
 pub fn plain_verdict(taste: Taste, speech: [Word]) -> Verdict {
+  at = speech.find(:mumble) else return verdict_on_clear_words(taste, speech)
+  Word.all
+      .filter(word => word != :mumble)
+      .map(word => plain_verdict(taste, speech[..at] + [word] + speech[at + 1..]))
+      .max_by(verdict => match verdict {
+        :interrupted(stop) => (0, Int(stop))
+        :unfinished => (1, 0)
+        :complete => (2, 0)
+      })
+    else panic("there are other words")
+}
+
+fn verdict_on_clear_words(taste: Taste, speech: [Word]) -> Verdict {
   var ear = Ear { taste, speech }
   ear.whole_speech() catch Stuck(_) {
     return if ear.at == speech.size { :unfinished } else { :interrupted(ear.at) }

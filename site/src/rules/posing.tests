@@ -100,9 +100,10 @@ test "a fox who has tried the speeches of many dares still gets fresh ones" {
 // Every opening of up to 24 words that she refuses at a treasure that some mixture would take, if
 // her greeting comes last. The shortest come first.
 fn wrong_treasures(taste: Taste) -> List<List<Word>> {
+  choices = Word.all.filter(word => word is not (:o | :mumble))
   var found = List<List<Word>>(), openings: List<List<Word>> = [[]]
   for _ in 0..24 {
-    longer = openings.flat_map(it => Word.all.filter(word => word != :o).map(word => it + [word]))
+    longer = openings.flat_map(it => choices.map(word => it + [word]))
     openings = longer.filter(it => plain_verdict(taste, it) is not :interrupted(_))
     found += longer.filter(
       it => plain_verdict(taste, it) is :interrupted(_)

@@ -1,4 +1,4 @@
-import ./crows { Crow }
+import ./crows { Crow, CrowNumber }
 import ./taste { Taste }
 import ./words
 
@@ -36,6 +36,18 @@ test "a speech wins only if it's whole and has all three words" {
   boasts = "dazzling elegant peerless ".repeat(100)
   expect puzzle.hear(said("O {boasts} Crow {"Empress ".repeat(300)}")) == :won
   expect puzzle.hear(said("O {boasts} Crow {"Empress ".repeat(301)}")) == :interrupted(602)
+}
+
+test "a mumble can be any word of a winning speech but a required one" (number: CrowNumber) {
+  puzzle = Crow.numbered(number).puzzle()
+  for at, word in puzzle.solution {
+    mumbled = puzzle.solution[..at] + [Word.mumble] + puzzle.solution[at + 1..]
+    if puzzle.required.has(word) and not mumbled.has(word) {
+      expect puzzle.hear(mumbled) == :lacking and puzzle.missing_from(mumbled) == [word]
+    } else {
+      expect puzzle.hear(mumbled) == :won
+    }
+  }
 }
 
 test "the fox gets no tile that she has no use for" {

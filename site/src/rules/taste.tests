@@ -153,6 +153,17 @@ test "she keeps up with forty levels of everything" {
   speech = "{"truly ".repeat(40)}your voice {aside}is {praise}{" amen".repeat(40)}"
   taste = Taste { comparisons, asides: :free, oaths: :free }
   expect hears(taste, speech) and hears(taste, "{speech} *amen")
+  expect hears(taste, "mumble {speech} amen")
+}
+
+test "a mumble is any one word that suits her, and later words can settle which" {
+  taste = Taste { titles: :one_each(:natural), comparisons: :stacked, treasures: :natural }
+  expect hears(taste, "mumble…") and hears(taste, "O mumble") and hears(taste, "mumble Crow")
+  expect hears(taste, "O mumble Crow Duchess") and hears(taste, "O mumble Crow Princess")
+  expect hears(taste, "O mumble Crow Duchess *Duchess") and hears(taste, "O mumble *Duchess")
+  expect hears(taste, "your voice is mumble than midnight")
+  expect hears(taste, "your mumble *than honey") and hears(taste, "your voice mumble *is")
+  expect hears(taste, "your voice is sweeter than honey *mumble")
 }
 
 // The speeches that her grammar and the plain crow take differently, for a failure to print.
@@ -170,8 +181,24 @@ test "she agrees with the plain crow on every word that could come next" (taste:
   while speech.size < 50 {
     longer = Word.all.map(word => speech + [word])
     expect disagreements(taste, longer) == []
-    allowed = longer.filter(it => plain_verdict(taste, it) is not :interrupted(_))
+
+    // The next test goes on from a mumble. This one has to get far without one.
+    allowed =
+      longer.filter(it => not it.has(:mumble) and plain_verdict(taste, it) is not :interrupted(_))
     speech = rng.choice(allowed) else break
+  }
+}
+
+test "she agrees with the plain crow wherever a mumble is put" (taste: Taste, seed: u32) {
+  set_time_limit(2m)
+  var rng = random.new(seed)
+  derived = derive(taste.grammar(), 30, edit rng) else return
+  for speech in with_slips(derived, edit rng) {
+    for at in 0..speech.size {
+      (before, mumble) = (speech[..at], [Word.mumble])
+      mumbled = [before + mumble + speech[at + 1..], before + mumble + speech[at..]]
+      expect disagreements(taste, mumbled) == []
+    }
   }
 }
 

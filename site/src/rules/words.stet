@@ -15,6 +15,7 @@ pub table Kind | label: Str {
   passion      | "Passions"
   oath         | "Oaths"
   seal         | "Seals"
+  blank        | "Blank"
 }
 
 pub table Word | text: Str   | kind: Kind {
@@ -55,6 +56,7 @@ pub table Word | text: Str   | kind: Kind {
   indeed       | "indeed"    | :seal
   forever      | "forever"   | :seal
   amen         | "amen"      | :seal
+  mumble       | "mumble"    | :blank
 }
 
 Word is Json
