@@ -14,6 +14,8 @@ pub type Draft {
 }
   claim 0 <= @caret <= @tiles.size
   claim if @is_replacing { @caret > 0 }
+  // A speech can hold one mumble.
+  claim @tiles.count(tile => tile.word == :mumble) <= 1
 
 pub fn Draft.new(speech: [Word] = []) -> Draft {
   var draft = Draft {}
@@ -28,10 +30,21 @@ pub fn Draft.opening(self) -> List<Word> {
   @words()[..if @is_replacing { @caret - 1 } else { @caret }]
 }
 
+// There's room for any word but a second mumble. One that's about to be replaced doesn't count.
+pub fn Draft.has_room_for(self, word: Word) -> Bool {
+  word != :mumble or not (@opening().has(:mumble) or @words()[@caret..].has(:mumble))
+}
+
 pub fn Draft.add(edit self, word: Word) {
   // The word lands just after `opening`, which is the place that the tray strikes out tiles for.
-  claim @words() == (old @opening()) + [word] + (old @words()[@caret..])
+  spec wanted = (old @opening()) + [word] + (old @words()[@caret..])
+  claim if wanted.count(it => it == :mumble) <= 1 {
+    @words() == wanted
+  } else {
+    identical(self, old self)
+  }
 
+  if not @has_room_for(word) { return }
   if @is_replacing { @erase() }
   @tiles.insert(@caret, Tile { id: @next_id, word })
   @caret += 1

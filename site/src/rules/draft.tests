@@ -42,3 +42,20 @@ test "of two tiles with the same word, the one that's dragged is the one that mo
   draft.move(draft.tiles[2].id, 3)
   expect draft.words() == [:far, :o, :crow, :far]
 }
+
+test "a second mumble isn't added on either side of the first, but can take its place" {
+  var draft = Draft([:o, :mumble, :crow, :mumble])
+  for caret in 0..=3 {
+    draft.place_caret(caret)
+    draft.add(:mumble)
+    expect draft.words() == [:o, :mumble, :crow] and draft.caret == caret
+  }
+
+  draft.select(0)
+  expect not draft.has_room_for(:mumble)
+  draft.select(1)
+  draft.add(:mumble)
+  expect draft.words() == [:o, :mumble, :crow] and not draft.is_replacing
+  draft.erase()
+  expect draft.has_room_for(:mumble)
+}

@@ -24,11 +24,13 @@ pub fn play(puzzle: Puzzle, taste: Taste, edit notes: Notes, move: Move) -> Bool
   spec was_won = any speech in before.speeches { puzzle.is_won_by(speech) }
   claim result or identical(notes, before)
 
-  // The notebook only grows, and only by the fox's own speeches outside a dare.
+  // The notebook only grows, and only by the fox's own speeches outside a dare. None has two
+  // mumbles.
   claim notes.speeches.size >= before.speeches.size
     and notes.speeches[..before.speeches.size] == before.speeches
   claim if move is :speech(speech) {
-    result == not before.dare.is_under_way() and if result { notes.speeches.has(speech) }
+    result == (not before.dare.is_under_way() and speech.count(word => word == :mumble) <= 1)
+      and if result { notes.speeches.has(speech) }
   } else {
     notes.speeches == before.speeches
   }
@@ -79,7 +81,7 @@ pub fn play(puzzle: Puzzle, taste: Taste, edit notes: Notes, move: Move) -> Bool
 
 fn is_allowed(puzzle: Puzzle, notes: Notes, move: Move) -> Bool {
   match move {
-    :speech(_) => not notes.dare.is_under_way()
+    :speech(speech) => not notes.dare.is_under_way() and speech.count(word => word == :mumble) <= 1
     :hint => not is_won(puzzle, notes)
     :acceptance(_) => is_won(puzzle, notes) and notes.dare is :unanswered
     :call(speech, _) => notes.dare.next_speech() == speech

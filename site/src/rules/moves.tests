@@ -1,5 +1,6 @@
 import ./crows { Crow }
 import ./score { win_in }
+import ./words
 
 fn allows(edit notes: Notes, move: Move) -> Bool {
   crow = Crow.numbered(1)
@@ -14,6 +15,14 @@ test "there's no dare before the win, and no hint after it" {
   expect not allows(edit notes, :acceptance(1)) and not allows(edit notes, :surrender)
   expect allows(edit notes, :hint) and allows(edit notes, :speech(just_won().speeches[0]))
   expect not allows(edit notes, :hint) and notes == Notes { ..just_won(), hints: 1 }
+}
+
+test "a speech with two mumbles is refused, even one that would win" {
+  var notes = Notes {}
+  twice = "mumble elegant peerless mumble Duchess Empress your gaze is darker than midnight"
+  speech = words.parse(twice) else panic("a typo")
+  expect not allows(edit notes, :speech(speech)) and notes == Notes {}
+  expect allows(edit notes, :speech([Word.o] + speech[1..]))
 }
 
 test "each speech takes one call, and she hears nothing else until the dare is over" {

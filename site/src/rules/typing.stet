@@ -16,7 +16,7 @@ pub data Typed { words: List<Word>, rest: Text }
 
 // A space or punctuation finishes a word. The first takes the highlight, unless it has new letters,
 // and any other becomes the first tile that it could be. `rest` has the word that's still being
-// typed, or else everything from the first word that has no tile.
+// typed, or else everything from the first word that has no tile. A mumble uses up its tile.
 pub fn read_typed(text: Str, tiles: [Word], highlight: Highlight? = none) -> Typed {
   var spaced: Text = text
   for mark in punctuation { spaced = spaced.replace(mark, " ") }
@@ -26,7 +26,8 @@ pub fn read_typed(text: Str, tiles: [Word], highlight: Highlight? = none) -> Typ
     if words.is_empty() and highlight is some(seen) and seen.letters.starts_with(letters) {
       words.push(seen.word)
     } else {
-      words.push(completions(letters, tiles).first() else break)
+      choices = completions(letters, tiles)
+      words.push(choices.first_where(word => word != :mumble or not words.has(:mumble)) else break)
     }
 
     rest = after.trim_start()

@@ -17,6 +17,13 @@ test "a word that's typed in full is never taken for another" {
   for word in Word.all { expect completions(word.text, Word.all) == [word] }
 }
 
+test "“m” is midnight, and a second mumble is left with all that follows it" {
+  expect read_typed("m mu m Mum o ", Word.all)
+    == Typed { words: [:midnight, :mumble, :midnight], rest: "Mum o " }
+  expect read_typed("m mu ", Word.all, highlight: Highlight { letters: "m", word: :mumble })
+    == Typed { words: [:mumble], rest: "mu " }
+}
+
 const marks = [".", "!", "?", ";", ":", "\"", "“", "”"]
 
 type Piece = mark | space | letter | word | stray
