@@ -92,6 +92,7 @@ html:has(.toast) { scroll-padding-bottom: 6rem; }
 .kind-passion { --hue: 340; }
 .kind-oath { --hue: 62; }
 .kind-seal { --hue: 270; }
+.kind-blank { --hue: 0; --tint: 0; }
 
 .tile {
   --edge: oklch(72% calc(0.09 * var(--tint, 1)) var(--hue));
@@ -112,6 +113,8 @@ html:has(.toast) { scroll-padding-bottom: 6rem; }
   touch-action: manipulation;
   transition: translate 0.12s, opacity 0.2s, box-shadow 0.12s;
 }
+
+.tile.kind-blank { border-style: dashed; background: white; font-style: italic; }
 
 button.tile:hover { translate: 0 -1px; }
 button.tile:active { translate: 0 2px; box-shadow: none; }

@@ -31,6 +31,7 @@ pub view Composer(game: visit) {
     tiles={game.tiles}
     required={game.puzzle.required}
     refused={game.struck_out}
+    has_mumbled={game.speech.has(:mumble)}
     on.pick={game.pick(value)}
   />
 }

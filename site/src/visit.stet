@@ -32,13 +32,20 @@ pub helper visit(crow: Crow) {
   pub var typed = progress.draft_for(crow.number).typed
 
   pub live puzzle = crow.puzzle()
-  pub live tiles: List<Word> = @puzzle.tiles()
+
+  // The mumble comes last, so that any other word is suggested first.
+  pub live tiles: List<Word> = @puzzle.tiles() + [Word.mumble]
+  live typable: List<Word> = @tiles.filter(word => @draft.has_room_for(word))
+
   pub live speech: List<Word> = @draft.words()
-  pub live suggestions: List<Word> = completions(@typed, @tiles)
+  pub live suggestions: List<Word> = completions(@typed, @typable)
   pub live list = combobox.choices(@suggestions, mode: :auto_highlight, on.pick: pick(value))
 
   live highlight: Highlight? =
     @list.active.map(at => Highlight { letters: @typed, word: @suggestions[at] })
+
+  // This can be several words, if they were held up by a mumble that has since been removed.
+  live can_finish_typing = not read_typed("{@typed} ", @typable).words.is_empty()
 
   pub live notes: Notes = progress.notes_on(crow.number)
   pub live notebook = Notebook(@puzzle, @notes)
@@ -46,7 +53,7 @@ pub helper visit(crow: Crow) {
 
   // While a word is being typed, a tile that doesn't finish it would land one place further on.
   pub live struck_out: List<Word> = @notebook.refused_after(@draft.opening())
-    .filter(word => @suggestions.is_empty() or @suggestions.has(word))
+    .filter(word => not @can_finish_typing or @suggestions.has(word))
 
   pub live win: Win? = win_in(@notebook, @notes.hints, par_for(crow.taste))
 
@@ -92,7 +99,7 @@ pub helper visit(crow: Crow) {
   }
 
   pub live narration: Text = match @shown {
-    :composing => wording.prospect(@speech, @precedent, unknown_word(@typed, @tiles))
+    :composing => wording.prospect(@speech, @precedent, unknown_word(@typed, @typable))
     :reciting(_) => "She closes her eyes and preens…"
     :answered(entry) => wording.reaction(@puzzle, entry, is_studying: @is_studying)
     :dared(_) => wording.dare_so_far(@rounds)
@@ -172,13 +179,13 @@ pub helper visit(crow: Crow) {
   }
 
   pub fn type_in(text: Str) {
-    found = read_typed(text, @tiles, highlight: @highlight)
+    found = read_typed(text, @typable, highlight: @highlight)
     @typed = found.rest
     revise(it => for word in found.words { it.add(word) })
   }
 
   fn finish_typing() {
-    if not @suggestions.is_empty() { type_in("{@typed} ") }
+    if @can_finish_typing { type_in("{@typed} ") }
   }
 
   // Begins the speech, or skips to her answer if it has already begun.

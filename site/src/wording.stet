@@ -4,10 +4,15 @@ import ./rules/listening { Verdict }
 import ./rules/notebook { Entry, Precedent }
 import ./rules/puzzle { Outcome, Puzzle }
 import ./rules/score { Win }
+import ./rules/typing { completions }
 import ./rules/words { Word }
 
 pub fn prospect(speech: [Word], precedent: Precedent, unknown_word: Text?) -> Text {
-  if unknown_word is some(letters) { return "The fox has no tile for “{letters}”." }
+  if unknown_word is some(letters) {
+    if completions(letters, [:mumble]).is_empty() { return "The fox has no tile for “{letters}”." }
+    return "A speech can have only one mumble."
+  }
+
   if precedent.is_refused {
     return "You’ve begun this way before, and she stopped you at “{speech[precedent.heard].text}”."
   }

@@ -1,0 +1,173 @@
+// The ticket's cases for the mumble, and the ways in which a fox might try for a second.
+import test_tabs { BrowserTab, css, open_tab, role }
+import ./playing { draft, make_call, narration, pick, posed, say }
+
+with test_tabs
+
+const field = "Type a word"
+const only_one = "A speech can have only one mumble."
+
+fn notebook(tab: BrowserTab) -> List<Text> { tab.texts(css(".entry :is(.words, small)")) }
+
+test "every crow's tray ends with one mumble" {
+  tiles = open_tab("/?crow={each(1, 7, 8, 4242)}").texts(css(".tray .tile"))
+  expect tiles.find("mumble") == tiles.size - 1
+}
+
+test "the notebook keeps a mumble as it was said, and counts its speech once" {
+  tab = open_tab("/")
+  say(tab, "your mumble is sweeter than honey")
+  expect narration(tab).starts_with("A proper compliment!")
+  say(tab, "your mumble is")
+  expect narration(tab) == "So far, so good. She leans in and waits for the rest."
+  listed: List<Text> = [
+    "your mumble is",
+    "She waited for more",
+    "your mumble is sweeter than honey",
+    "A whole compliment",
+  ]
+
+  expect notebook(tab) == listed
+  tab.reload()
+  expect notebook(tab) == listed and draft(tab) == "your mumble is" and tab.is_disabled("mumble")
+  say(tab, "your mumble is sweeter than honey")
+  expect notebook(tab) == listed and tab.texts(css(".tally")) == ["2 speeches · par 8"]
+}
+
+test "what she refused after a mumble is struck out only after a mumble" {
+  tab = open_tab("/")
+  say(tab, "your mumble than honey")
+  expect narration(tab) == "She cuts you off at word 3, “than”. No ending could save that."
+  tab.click("Clear")
+  pick(tab, "your mumble")
+  expect tab.texts(css(".tray .refused")) == ["than"]
+  expect tab.texts(css(".speech-line .heard")) == ["your", "mumble"]
+  tab.click("Clear")
+  pick(tab, "your voice")
+  expect tab.texts(css(".tray .refused")) == []
+    and tab.texts(css(".speech-line .heard")) == ["your"]
+}
+
+test "the page doesn't name the word, even if only one fits" {
+  text = "O dazzling Crow mumble your voice is sweeter than honey"
+  tab = open_tab("/?crow=3")
+  say(tab, text)
+  expect narration(tab)
+    == "A proper compliment! But she still longs to hear “elegant” and “midnight”."
+  expect notebook(tab) == [text, "A whole compliment"]
+}
+
+test "a mumble isn't one of her three words, even if nothing else would fit" {
+  (number, text) = each(
+    (1, "O elegant peerless Crow Duchess Empress your gaze is darker than mumble"),
+    (3, "O elegant dazzling Crow Duchess Empress your gaze is darker than mumble"),
+  )
+
+  tab = open_tab("/?crow={number}")
+  say(tab, text)
+  expect narration(tab) == "A proper compliment! But she still longs to hear “midnight”."
+  expect tab.texts(css(".plaque .tile:not(.used)")) == ["midnight"]
+  expect tab.count(css(".prize.held")) == 1 and tab.count(css(".victory")) == 0
+}
+
+test "a speech with a mumble wins and is drawn, and the fox can mumble on, but the magpie doesn't" {
+  set_time_limit(3m)
+  text = "O elegant Crow Princess truly your voice which kings whom poets covet envy "
+    + "is sweeter than mumble yet darker than honey amen"
+  tab = open_tab("/?crow=8")
+  tab.set_frame_rate(4)
+  say(tab, text)
+  expect tab.name_of(css(".victory .wedges")) == "3 of 3 wedges"
+  drawn = tab.texts(css(".diagram .word"))
+  expect drawn[16] == "mumble" and drawn.join(" ") == text and tab.count(css(".arch")) == 5
+
+  say(tab, "O mumble")
+  expect notebook(tab)[..2] == ["O mumble", "A whole compliment"]
+  tab.click("Accept the dare")
+  for _ in 0..7 {
+    expect not posed(tab).has(:mumble)
+    make_call(tab, :complete)
+  }
+}
+
+test "a second mumble stays in the field, and the tile works again once the first is removed" {
+  tab = open_tab("/")
+  tab.paste(field, "your mumble is mumble than honey ")
+  for _ in 0..2 {
+    expect draft(tab) == "your mumble is" and tab.value(field) == "mumble than honey "
+    expect narration(tab) == only_one and tab.is_disabled("mumble")
+    tab.click("Speak")
+  }
+
+  expect notebook(tab) == [] and not tab.is_visible("Skip")
+  tab.type(field, "")
+  tab.click("Remove word 2, mumble")
+  expect not tab.is_disabled("mumble") and narration(tab) != only_one
+  for key in ["m", "space", "m", "u", "space"] { tab.press_in(field, key) }
+  expect draft(tab) == "your is midnight mumble"
+}
+
+test "nothing that finishes a typed word makes a second mumble" {
+  set_time_limit(2m)
+  tab = open_tab("/")
+  tab.type(field, "m")
+  expect tab.texts(role(:option)) == ["midnight", "mumble"]
+  for key in ["down", "space", "m"] { tab.press(key) }
+  expect draft(tab) == "mumble" and tab.texts(role(:option)) == ["midnight"]
+  tab.press("u")
+  for key in ["enter", "space", "enter"] {
+    tab.press(key)
+    expect draft(tab) == "mumble" and narration(tab) == only_one
+  }
+
+  tab.click("Crow")
+  expect draft(tab) == "mumble Crow" and tab.value(field) == "mu " and notebook(tab) == []
+}
+
+test "text that a mumble held up is taken like any typed word, once that mumble has gone" {
+  set_time_limit(2m)
+  (control, speech) = each(
+    ("Speak", "your mumble is sweeter"),
+    ("than", "your mumble is sweeter than"),
+    ("mumble", "your mumble is sweeter"),
+  )
+
+  tab = open_tab("/")
+  say(tab, "your than")
+  tab.click("Clear")
+  tab.paste(field, "your mumble mumble is sweeter ")
+  tab.click("Remove word 2, mumble")
+  expect tab.value(field) == "mumble is sweeter " and tab.texts(css(".tray .refused")) == []
+  tab.click(control)
+  expect draft(tab) == speech and tab.value(field) == ""
+  expect tab.is_visible("Skip") == (control == "Speak")
+}
+
+test "a mumble that she refused is replaced by the next word, which frees it" {
+  tab = open_tab("/?crow=7")
+  say(tab, "your gaze is darker than honey yet darker than honey mumble")
+  expect narration(tab) == "She cuts you off at word 11, “mumble”. No ending could save that."
+  expect tab.is_disabled("mumble")
+
+  // The list loses its highlighted word here, since the mumble is no longer picked out.
+  tab.type(field, "m")
+  tab.press("down")
+  if each(true, false) {
+    tab.click("Insert at the start")
+    tab.press_in(field, "space")
+    expect draft(tab).starts_with("midnight your") and draft(tab).ends_with("honey mumble")
+  } else {
+    tab.type(field, "")
+    tab.paste(field, "far mumble ")
+    expect draft(tab).ends_with("honey far mumble") and tab.value(field) == ""
+  }
+}
+
+test "a mumble can be moved, and the keyboard keeps its place when the tile is disabled" {
+  tab = open_tab("/")
+  pick(tab, "Crow Duchess")
+  tab.press_in("mumble", "enter")
+  expect tab.is_focused(role(:group, "Blank"))
+  tab.drag("Remove word 3, mumble", "Remove word 1, Crow")
+  expect draft(tab) == "mumble Crow Duchess" and tab.is_disabled("mumble")
+}
