@@ -6,7 +6,7 @@
   font: 1.03rem/1.35 var(--font-heading);
 }
 
-.dare { grid-column: 1 / -1; }
+.wide { grid-column: 1 / -1; }
 .feathered { --wedges-width: 6rem; display: flex; gap: 0.6rem; align-items: center; }
 .lead { grid-column: 1 / -1; font-size: 1.15rem; }
 h3 { margin: 0.6rem 0 0.3rem; color: var(--fox); font-size: 1.1rem; }

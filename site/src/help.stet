@@ -37,7 +37,13 @@ pub view Help() {
         <dd>"With the wren’s help"</dd>
       </dl>
     </div>
-    <div class="dare">
+    <div class="wide">
+      <h3>"Mumble a word"</h3>
+      <p>
+        "Stuck on one word? A speech can have one “mumble”. Being vain, she takes it for any one of her tiles that suits her, so you can try what comes after it. You’re never told which word she heard. A speech with a mumble can win, but the mumble never counts as one of her three words."
+      </p>
+    </div>
+    <div class="wide">
       <h3>"Take the magpie’s dare"</h3>
       <p>
         "After a win, a magpie dares you to foretell how the crow will take seven speeches. For each, call the word at which she’ll cut in, or that she’ll wait for more, or that it’s a whole compliment. Her three words don’t matter here."

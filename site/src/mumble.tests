@@ -171,3 +171,10 @@ test "a mumble can be moved, and the keyboard keeps its place when the tile is d
   tab.drag("Remove word 3, mumble", "Remove word 1, Crow")
   expect draft(tab) == "mumble Crow Duchess" and tab.is_disabled("mumble")
 }
+
+test "How to play explains the mumble" {
+  tab = open_tab("/")
+  tab.click("How to play")
+  expect tab.is_visible("Mumble a word")
+  expect tab.has_text(css(".help"), "never counts as one of her three words")
+}
