@@ -11,7 +11,13 @@ pub view Tray(tiles: [Word], required: [Word], refused: [Word], has_mumbled: Boo
 
   <section class="tray" aria-label="Word tiles">
     for kind in Kind.all if tiles.any(word => word.kind == kind) {
-      <div id="tiles-{kind.name}" class="group" role="group" aria-label={kind.label} tabindex={if kind == :blank { -1 }}>
+      <div
+        id="tiles-{kind.name}"
+        class="group"
+        role="group"
+        aria-label={kind.label}
+        tabindex={if kind == :blank { -1 }}
+      >
         <span class="eyebrow" aria-hidden="true">{kind.label}</span>
         <div class="tiles">
           for word in tiles if word.kind == kind {

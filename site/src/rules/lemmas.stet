@@ -79,9 +79,9 @@ pub proof fn stays_hopeless(grammar: Grammar, speech: [Word], heard: Int) {
   prove not grammar.accepts(speech + silence.words)
 }
 
-// A derivation has no word that isn't named by its symbols or by a rule.
+// Apart from mumbles, a derivation has no word that isn't named by its symbols or by a rule.
 pub proof fn says_named_words(grammar: Grammar, symbols: [Symbol], speech: [Word], word: Word) {
-  require grammar.derives(symbols, speech) and speech.has(word)
+  require grammar.derives(symbols, speech) and speech.has(word) and word != :mumble
   claim names(symbols, word) or any rule in grammar.rules { names(rule.body, word) }
   decreases (speech.size, if symbols.size > 0 { rank(symbols[0]) } else { 0 }, symbols.size)
 

@@ -91,7 +91,8 @@ pub fn Puzzle.missing_from(self, speech: [Word]) -> List<Word> {
   @required.filter(word => not speech.has(word))
 }
 
-// The words that her rules mention, which are the ones that the fox gets tiles for.
+// The words that her rules mention, which are the ones that the fox gets tiles for, beside the
+// mumble.
 pub fn Puzzle.tiles(self) -> List<Word> {
   claim every word: Word {
     result.has(word) == any rule in @grammar.rules { names(rule.body, word) }
@@ -103,12 +104,14 @@ pub fn Puzzle.tiles(self) -> List<Word> {
 // Nobody is ever given a puzzle that can't be won.
 pub proof fn can_be_won(puzzle: Puzzle) { claim puzzle.hear(puzzle.solution) is :won }
 
-// The tiles can spell every speech that she accepts, and so every speech that wins.
+// Her tiles and the mumble can spell every speech that she accepts, and so every speech that wins.
 pub proof fn can_be_spelled(puzzle: Puzzle, speech: [Word]) {
   require puzzle.grammar.accepts(speech)
-  claim every word in speech { puzzle.tiles().has(word) }
+  claim every word in speech { word == :mumble or puzzle.tiles().has(word) }
 
-  prove every word in speech { puzzle.tiles().has(word) } by {
-    lemmas.says_named_words(puzzle.grammar, [Symbol.phrase(:speech)], speech, word)
+  prove every word in speech { word == :mumble or puzzle.tiles().has(word) } by {
+    if word != :mumble {
+      lemmas.says_named_words(puzzle.grammar, [Symbol.phrase(:speech)], speech, word)
+    }
   }
 }
