@@ -6,7 +6,7 @@ import ./words { Word }
 // Rewrites the leftmost symbol at random until only words are left. Returns none if that would take
 // more than `most_words`.
 pub fn derive(grammar: Grammar, most_words: Int, edit rng: Rng) -> List<Word>? {
-  claim if result is some(derived) { grammar.accepts(derived) }
+  claim if result is some(derived) { grammar.accepts(derived) and not derived.has(:mumble) }
 
   var speech = List<Word>(), owed: List<Symbol> = [:phrase(:speech)]
   while not owed.is_empty() {

@@ -19,7 +19,7 @@ pub fn pose(taste: Taste, notebook: Notebook, edit rng: Rng) -> List<List<Word>>
     every earlier in 0..later { result[earlier] != result[later] }
   }
 
-  claim every speech in result { speech.size <= 24 }
+  claim every speech in result { speech.size <= 24 and not speech.has(:mumble) }
 
   // Each of the three answers occurs.
   claim any speech in result { judge(taste.grammar(), speech) is :interrupted(_) }
@@ -61,7 +61,7 @@ fn is_fair(taste: Taste, proposals: [Proposal]) -> Bool {
   speeches = proposals.map(it => it.speech)
   speeches.size == dare_size
     and Set.of(speeches).size == dare_size
-    and speeches.all(speech => speech.size <= longest_posed)
+    and speeches.all(speech => speech.size <= longest_posed and not speech.has(:mumble))
     and get_every_answer(taste.grammar(), speeches)
     and proposals.all(it => has_listener(taste, it.speech, it.listener))
     and rule_out_others(taste, speeches)

@@ -20,6 +20,8 @@ pub type Puzzle {
   // Three different words are required, and all come from a speech that she accepts.
   claim @grammar.accepts(@solution)
   claim @required.size == 3 and are_drawn_from(@required, @solution)
+  // The wren tells that speech, and never mumbles.
+  claim not @solution.has(:mumble)
 
 // A speech is `lacking` if it's a whole compliment, but leaves out a required word.
 pub type Outcome = interrupted(at: Size) | unfinished | lacking | won
