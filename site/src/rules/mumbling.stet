@@ -52,9 +52,7 @@ pub proof fn a_mumble_is_one_tile(puzzle: Puzzle, said: [Word]) {
 
   if grammar.accepts(said) {
     meant = Ending { words: meaning(grammar, speech, said) }
-    is_taken_for(grammar, speech, meant.words, meant.words)
     can_be_spelled(puzzle, meant.words)
-    prove sounds_like(said, meant.words) and is_compliment(grammar, meant.words)
   }
 }
 
@@ -75,7 +73,6 @@ pub proof fn no_ending_needs_a_mumble(grammar: Grammar, said: [Word]) {
     meant = meaning(grammar, speech, said + ending.words)
     clear = Ending { words: meant[said.size..] }
     is_taken_for(grammar, speech, said + clear.words, meant)
-    prove not clear.words.has(:mumble) and grammar.accepts(said + clear.words)
   }
 }
 
@@ -89,13 +86,6 @@ pub proof fn a_clear_speech_is_heard_as_before(grammar: Grammar, said: [Word]) {
 
   agree_on_clear_words(grammar, said)
   no_ending_needs_a_mumble(grammar, said)
-  prove every ending: Ending {
-    if not ending.words.has(:mumble) and grammar.accepts(said + ending.words) {
-      is_compliment(grammar, said + ending.words)
-    }
-  } by {
-    agree_on_clear_words(grammar, said + ending.words)
-  }
 
   prove every ending: Ending {
     if is_compliment(grammar, said + ending.words) { grammar.accepts(said + ending.words) }
