@@ -89,9 +89,9 @@ but she still longs to hear "midnight".
 ## The rules that it keeps
 
 An acceptable ending is one that fits her grammar, whatever the required words, as `accepts` in
-[grammar.stet](site/src/rules/grammar.stet) defines. Short probes such as "O Crow" are the game, so
-she lets you finish a proper compliment that can no longer win. These are **proved**, for every
-grammar that the program can hold, and speeches of any length:
+[grammar.stet](site/src/rules/grammar.stet) defines, where a mumble fits in any one word's place. Short
+probes such as "O Crow" are the game, so she lets you finish a proper compliment that can no longer
+win. These are **proved**, for every grammar that the program can hold, and speeches of any length:
 
 | Rule | Where |
 |-|-|
@@ -99,7 +99,12 @@ grammar that the program can hold, and speeches of any length:
 | Any speech that fits her grammar and has the required words wins, and no other does. | `Puzzle.hear` |
 | The required words are three different words from a speech that her grammar derives, so every puzzle can be won. | `derive`, `Puzzle`, `can_be_won` |
 | A puzzle has the grammar that its crow's taste gives, and required words of the kinds that she demands. | `Crow.puzzle`, `Puzzle.draw`, `Grammar.of` |
-| The tiles are just the words that her rules mention, and can spell every acceptable speech. | `Puzzle.tiles`, `can_be_spelled` |
+| Her tiles are just the words that her rules mention. With the mumble, they can spell every acceptable speech. | `Puzzle.tiles`, `can_be_spelled` |
+| A speech with a mumble fits her grammar exactly if it does with one of her tiles in that place. If she listens on, it can be finished without another mumble. | `a_mumble_is_one_tile`, `no_ending_needs_a_mumble` |
+| A speech without a mumble is judged as it was before there were any. | `a_clear_speech_is_heard_as_before` |
+| A winning speech has each of her three words, even with its mumble taken out. | `a_mumble_is_none_of_the_three` |
+| A draft never has two mumbles, and takes any other word. Outside a dare, a speech is noted exactly if it has at most one. | `Draft`, `Draft.add`, `play` |
+| The speech that the wren tells has no mumble. Nor do the magpie's seven, which is checked on every call. | `Puzzle`, `pose` |
 | A new speech goes at the end of the notes, and a repeated one changes nothing. | `Notes.record` |
 | An interrupted speech is saved up to the word that she refused, and any other in full. Judged afresh, it gets the answer that the whole speech got. | `Entry.spoken`, `spoken_gets_same_answer`, app.stet |
 | The notebook has the saved speeches in order, each with the answer that the first two rules give it. | `Notebook`, `Notebook.new` |
@@ -125,7 +130,8 @@ crow's notes are changed, or that progress.stet has no other way to change them.
 
 These are **checked at run time**, each time a crow's puzzle is made, and the page panics if one fails:
 
-- Her grammar has no dead end, left recursion, empty rule or empty choice of words.
+- Her grammar has no dead end, left recursion, empty rule or empty choice of words, and no rule asks
+  for a mumble.
 - The search finds a puzzle within 20,000 derivations.
 
 Likewise, accepting a dare panics if the magpie finds no fair seven in 200 attempts.
@@ -135,7 +141,7 @@ These are **only tested**:
 - Each taste becomes the grammar that was intended. [plain_crow.tests](site/src/rules/plain_crow.tests)
   states the habits again, by counting and without a grammar. All 11,520 mixtures are compared with it
   on one speech and three slips. Random mixtures are compared on every possible next word, all along
-  a random speech.
+  a random speech, and with a mumble at every place in one.
 - The hints describe her correctly. The partners that they give are compared with the plain crow's,
   and the other sentences with a few words of each.
 - A number always gives the same name, taste and required words. crows.tests pins the first 100,000
@@ -154,22 +160,24 @@ These are **only tested**:
   The tests stand in for a killed browser by wiping the areas that one can lose.
 - Nothing in a tab shows the result of a speech or a call while she's listening to it.
 - No move sets aside a save that can't be read without the notice.
+- The mumble's tile is in the tray and is disabled when it should be, a second stays in the field, and
+  the page never names the word that one stands for.
 - Starting over erases only the game that the player was asked about.
 - Par, typing, the suggested openers, the diagram, and every edit of the draft but adding a word and
   the arrows.
 
 Tests play the sounds, but nothing checks how they sound. Nor can they read styles, so they take the
-diagram's font size on trust, and can't tell that only one suggestion looks highlighted. Par hasn't
-been tried on players. The dare is tested by keyboard, by touch and by its controls' names, but not
-with a real screen reader. Accepting was timed by hand in Chromium, at up to 0.5 seconds for a crow
-with 4,000 mixtures, and 0.7 with a notebook of 2,000 speeches. With the processor slowed four
-times, that crow took 1 to 2 seconds.
+diagram's font size and the narration's colors on trust, and can't tell that only one suggestion looks
+highlighted. Par hasn't been tried on players. The dare is tested by keyboard, by touch and by its
+controls' names, but not with a real screen reader. Accepting was timed by hand in Chromium, at up to
+0.5 seconds for a crow with 4,000 mixtures, and 0.7 with a notebook of 2,000 speeches. With the
+processor slowed four times, that crow took 1 to 2 seconds.
 
 ## The code
 
 | In site/src | |
 |-|-|
-| rules/ | The rules, with no vars or views. Start with grammar, listening, taste and puzzle. The second round is in dare, moves and posing. |
+| rules/ | The rules, with no vars or views. Start with grammar, listening, taste and puzzle. The second round is in dare, moves and posing, and the mumble's proofs are in mumbling. |
 | visit, progress, travel | The state: one crow's game, what's saved, and which crow is showing. |
 | art/ | The SVG picture. |
 | The rest | Mostly views, each with its own style sheet. |
