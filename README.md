@@ -91,7 +91,9 @@ but she still longs to hear "midnight".
 An acceptable ending is one that fits her grammar, whatever the required words, as `accepts` in
 [grammar.stet](site/src/rules/grammar.stet) defines, where a mumble fits in any one word's place. Short
 probes such as "O Crow" are the game, so she lets you finish a proper compliment that can no longer
-win. These are **proved**, for every grammar that the program can hold, and speeches of any length:
+win. The *draft* is the speech that you're putting together, and an *opening* is a speech's first words.
+
+These are **proved**, for every grammar that the program can hold, and speeches of any length:
 
 | Rule | Where |
 |-|-|
@@ -101,32 +103,37 @@ win. These are **proved**, for every grammar that the program can hold, and spee
 | A puzzle has the grammar that its crow's taste gives, and required words of the kinds that she demands. | `Crow.puzzle`, `Puzzle.draw`, `Grammar.of` |
 | Her tiles are just the words that her rules mention. With the mumble, they can spell every acceptable speech. | `Puzzle.tiles`, `can_be_spelled` |
 | A speech with a mumble fits her grammar exactly if it does with one of her tiles in that place. If she listens on, it can be finished without another mumble. | `a_mumble_is_one_tile`, `no_ending_needs_a_mumble` |
-| A speech without a mumble is judged as it was before there were any. | `a_clear_speech_is_heard_as_before` |
+| A grammar judges a speech without a mumble as it did before there were mumbles. That each crow kept her grammar and her three words is only tested. | `a_clear_speech_is_heard_as_before` |
 | A winning speech has each of her three words, even with its mumble taken out. | `a_mumble_is_none_of_the_three` |
-| A draft never has two mumbles, and takes any other word. Outside a dare, a speech is noted exactly if it has at most one. | `Draft`, `Draft.add`, `play` |
-| The speech that the wren tells has no mumble. Nor do the magpie's seven, which is checked on every call. | `Puzzle`, `pose` |
-| A new speech goes at the end of the notes, and a repeated one changes nothing. | `Notes.record` |
+| A draft never has two mumbles, and takes any other word. Outside a dare, the notebook takes any speech that doesn't have two. | `Draft`, `Draft.add`, `play` |
+| The speech that the wren tells has no mumble. | `Puzzle` |
+| Noting a new speech puts it at the end of the notebook, and noting a repeated one changes nothing. That every turn notes its speech this way is only tested. | `Notes.record`, `play` |
 | An interrupted speech is saved up to the word that she refused, and any other in full. Judged afresh, it gets the answer that the whole speech got. | `Entry.spoken`, `spoken_gets_same_answer`, app.stet |
 | The notebook has the saved speeches in order, each with the answer that the first two rules give it. | `Notebook`, `Notebook.new` |
 | She's won exactly if some saved speech wins. The first that does is scored, with the wedges that "Playing" gives. | `win_in`, `a_turn_wins_fairly` |
 | A word of the draft is marked as heard, or as refused, exactly if the notebook shows her taking it that way after the same opening. The words after a refused one are marked as wasted. | `Notebook.precedent`, `Precedent.mark` |
 | An opening that's marked as heard can still be finished, and one that's marked as refused can't. | `Notebook.precedent` |
-| The tiles to strike out are exactly those that she has refused where the next tile would land. None of them could lead to a compliment there. | `Notebook.refused_after`, `Draft.add` |
-| The magpie's seven speeches are all different, have at most 24 words, and get each of the three answers. Some mixture would listen to the end of each, and every other mixture answers at least one differently. The search isn't proved: this is checked on every call. | `pose`, `mixtures_like` |
+| The tiles to strike out are exactly those that she has refused where the next tile would land. None of them could lead to a compliment there. While you're typing a word, the page strikes out only those that would finish it, which is only tested. | `Notebook.refused_after`, `Draft.add` |
+| The magpie's seven speeches are all different, have at most 24 words and no mumble, and get each of the three answers. Some mixture would listen to the end of each, and every mixture but hers answers at least one differently. The search for them isn't proved: all this is checked each time you accept a dare. | `pose`, `mixtures_like` |
 | The right call is the answer that she'd give you for that speech, whatever the required words. | `Round.new`, `Dare.rounds` |
 | The feather takes seven right calls and no hints. Calling by her own mixture earns it, and calling by any other doesn't. | `Dare.earns_feather`, `is_earned_by` |
-| A dare begins only when a winner accepts it, and only once. A call is taken only for the first speech that has none, and leaves the speeches and the earlier calls alone. No speech enters the notebook while it's under way, and no move changes it once it's over. | `play` |
+| A dare begins only when a winner accepts it, and only once. No speech enters the notebook while it's under way, and the dare doesn't change once it's over. | `play` |
+| You call the seven speeches in order, once each. A call changes neither the speeches nor your earlier calls. | `play` |
 | No speech, hint, acceptance, call or giving up changes a win's wedges, count or speech. | `a_win_stands` |
 | Left and Right go to the nearest gap on their side, from a gap or from a tile that's picked out. They stop at the ends, and change no tile. Picking out the refused tile is only tested. | `Draft.step_left`, `Draft.step_right` |
 
-**Where the proofs stop.** They're about calls that return, and don't rule out a panic. They start
-from a grammar, and say nothing about whether it's the right one for a taste. Those of the dare
-assume that every taste has a grammar, and that `have_same_tiles` says which give the same tiles.
-They end at the values that rules/ hands to the page. Of the page, it's proved that whatever it
-gives to `progress.record_speech` came from `Entry.spoken`, that it calls `progress.forget` and
-`progress.give_up_dare` only after a yes, and that it never outlines a speech that's too long. Those
-rest on Stet's experimental model of pages. They don't say that a speech is saved at all, which
-crow's notes are changed, or that progress.stet has no other way to change them.
+Three things are proved of the page itself, on Stet's experimental model of pages. It notes only the
+words that you got to say. It starts a crow over, or gives up a dare, only after you've answered yes.
+And it never tries to draw a speech of over 250 words.
+
+**Where the proofs stop.**
+
+- They don't rule out a panic.
+- They take her grammar as given, and don't say that it matches her habits or the wren's hints. Those of
+  the dare also take on trust that every mixture has a grammar, and which mixtures give her tiles.
+- They cover one game. Starting a crow over erases her notebook, win and dare, and begins another.
+- They don't cover typing, what the page shows, or the browser's storage. So they don't say that a speech
+  is saved at all, that it's saved for the right crow, or that nothing else changes what's saved.
 
 These are **checked at run time**, each time a crow's puzzle is made, and the page panics if one fails:
 
@@ -160,6 +167,7 @@ These are **only tested**:
   The tests stand in for a killed browser by wiping the areas that one can lose.
 - Nothing in a tab shows the result of a speech or a call while she's listening to it.
 - No move sets aside a save that can't be read without the notice.
+- Saying a speech again doesn't add to the count against par.
 - The mumble's tile is in the tray and is disabled when it should be, a second stays in the field, and
   the page never names the word that one stands for.
 - Starting over erases only the game that the player was asked about.
