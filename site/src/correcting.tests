@@ -1,6 +1,7 @@
 // Changing text that's waiting in the field.
 import test_tabs { BrowserTab, css, open_tab }
 import ./playing { draft, narration }
+import ./rules/crows { Crow }
 
 with test_tabs
 
@@ -62,4 +63,86 @@ test "typing or pasting straight on finishes each word" {
   }
 
   expect desk(tab) == ("your voice is sweeter than honey", "")
+}
+
+type Place = Int where 0 <= it <= 15
+type Change = typing(Letters) | pasting(Letters) | backspace | delete
+data Edit { from: Place, size: Place, change: Change }
+
+table Letters | text: Str {
+  initial     | "d"
+  ending      | "er"
+  word        | "gaze"
+  mumble      | "mu"
+  stray       | "#"
+}
+
+type Finish = space | mark | speak | tile
+
+// Makes the edit in the tab, and returns what a plain field would then hold.
+fn make_edit(tab: BrowserTab, text: Str, made: Edit) -> Text {
+  var from = made.from % (text.size + 1)
+  var to = min(from + made.size % 6, text.size), letters = ""
+  select(tab, from, to - from)
+  match made.change {
+    :typing(it) => {
+      press_each(tab, it.text)
+      letters = it.text
+    }
+    :pasting(it) => {
+      tab.paste(field, it.text)
+      letters = it.text
+    }
+    // In an empty field, Backspace would erase a tile.
+    :backspace => if not text.is_empty() {
+      tab.press("backspace")
+      if from == to { from = max(from - 1, 0) }
+    }
+    :delete => {
+      tab.press("delete")
+      if from == to { to = min(to + 1, text.size) }
+    }
+  }
+
+  "{text[..from]}{letters}{text[to..]}"
+}
+
+// The tiles that the first crow has for these words once they're finished, as far as they go, if
+// the speech has its mumble already.
+fn plain_tiles(words: [Str]) -> List<Text> {
+  tiles = Crow.numbered(1).puzzle().tiles().map(tile => Text(tile.text))
+  var found = List<Text>()
+  for word in words {
+    found.push(tiles.first_where(tile => tile.lower_ascii().starts_with(word)) else break)
+  }
+
+  found
+}
+
+test "letters are edited as in a plain field, and then each word is taken once" (
+  edits: [Edit; 3],
+  finish: Finish,
+) {
+  set_time_limit(4m)
+  var text = "mu is th x ho "
+  tab = open_tab("/")
+  tab.set_frame_rate(4)
+  tab.paste(field, "mumble {text}")
+  for made in edits {
+    text = make_edit(tab, text, made)
+    expect desk(tab) == ("mumble", text)
+  }
+
+  tab.press("end")
+  match finish {
+    :space => tab.press("space")
+    :mark => tab.press("!")
+    :speak => tab.click("Speak")
+    :tile => tab.press_in(css(".tray .tile", text: "O"), "enter")
+  }
+
+  words = text.words().list()
+  taken = plain_tiles(words)
+  expect draft(tab) == (["mumble"] + taken + if finish == :tile { ["O"] } else { [] }).join(" ")
+  expect tab.value(field).words().list() == words[taken.size..]
 }
