@@ -25,10 +25,12 @@ but she still longs to hear "midnight".
   to move it, or click a gap to insert there.
 - A space finishes a typed word, and so does any of `, . ! ? ; :` or a double quotation mark, straight
   or curly. Any other stray character is refused.
+- Typing, pasting or deleting letters anywhere in the field changes nothing else, there or in your speech.
+  The text waits until you next finish a word, and is then taken up to the first word that has no tile.
 - Whatever finishes a typed word takes the highlighted suggestion, even once you've left the field.
   That's the first, unless you've moved the highlight since your last letter or Escape.
 - A tile that's clicked while you type finishes your word if it can, and otherwise comes after it.
-  Text that has no tile stays in the field.
+  It comes after several words that are waiting, too. Text that has no tile stays in the field.
 - A speech counts from its first word, but that tab shows no result, even in the list of crows, until
   she answers. Editing the speech or going to another crow ends it early.
 - The notebook keeps every speech and her answer. Click one to go on from the words that she liked.

@@ -67,7 +67,7 @@ view WordField(game: visit) {
       spellcheck="false"
       value={game.typed}
       on.input={
-        game.type_in(value)
+        game.type_in(value, event.text)
         game.list.start_over()
       }
       on.keydown={_ = game.list.press(event)}
@@ -78,7 +78,7 @@ view WordField(game: visit) {
     if @has_focus {
       <combobox.Listbox
         list={game.list}
-        no_options={if game.typed.is_empty() { "" } else { "No matches" }}
+        no_options={if game.stuck_word is none { "" } else { "No matches" }}
       >
         view row(word) { {word.text} }
       </combobox.Listbox>

@@ -1,5 +1,5 @@
 // Changing text that's waiting in the field.
-import test_tabs { BrowserTab, css, open_tab }
+import test_tabs { BrowserTab, css, open_tab, role }
 import ./playing { draft, narration }
 import ./rules/crows { Crow }
 
@@ -63,6 +63,43 @@ test "typing or pasting straight on finishes each word" {
   }
 
   expect desk(tab) == ("your voice is sweeter than honey", "")
+}
+
+test "spaces that a correction leaves behind don't stop a speech" {
+  tab = open_tab("/")
+  tab.paste(field, "O Crow x ")
+  select(tab, 0, 1)
+  tab.press("delete")
+  expect desk(tab) == ("O Crow", " ")
+  tab.press("enter")
+  expect desk(tab) == ("O Crow", "") and tab.is_visible("Skip")
+}
+
+test "a word that has spaces around it has suggestions, and a tile finishes it" {
+  tab = open_tab("/")
+  tab.paste(field, "O x d ")
+  select(tab, 0, 1)
+  tab.press("delete")
+  expect tab.texts(role(:option)) == ["dazzling", "Duchess", "darker"]
+  if each(true, false) {
+    for key in ["down", "space"] { tab.press(key) }
+  } else {
+    tab.press_in(css(".tray .tile", text: "Duchess"), "enter")
+  }
+
+  expect desk(tab) == ("O Duchess", "")
+}
+
+test "once one typo is corrected, the page points out the next, until there's none" {
+  tab = open_tab("/")
+  tab.paste(field, "your voice is darkr thn honey ")
+  select(tab, 4, 0)
+  tab.press("e")
+  expect narration(tab) == "The fox has no tile for “thn”." and tab.is_visible("No matches")
+  select(tab, 9, 0)
+  tab.press("a")
+  expect narration(tab).starts_with("She’ll listen") and not tab.is_visible("No matches")
+  expect desk(tab) == ("your voice is", "darker than honey ")
 }
 
 type Place = Int where 0 <= it <= 15

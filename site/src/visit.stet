@@ -9,7 +9,7 @@ import ./rules/draft { Draft }
 import ./rules/listening { Verdict }
 import ./rules/notebook { Entry, Mark, Notebook, Notes, Precedent }
 import ./rules/score { Win, par_for, win_in }
-import ./rules/typing { Highlight, completions, read_typed, unknown_word }
+import ./rules/typing { Highlight, completions, finishes_word, letters_in, read_typed, unknown_word }
 import ./rules/words { Word }
 import ./sound
 import ./wording
@@ -38,14 +38,15 @@ pub helper visit(crow: Crow) {
   live typable: List<Word> = @tiles.filter(word => @draft.has_room_for(word))
 
   pub live speech: List<Word> = @draft.words()
-  pub live suggestions: List<Word> = completions(@typed, @typable)
+  pub live suggestions: List<Word> = completions(letters_in(@typed), @typable)
   pub live list = combobox.choices(@suggestions, mode: :auto_highlight, on.pick: pick(value))
 
   live highlight: Highlight? =
-    @list.active.map(at => Highlight { letters: @typed, word: @suggestions[at] })
+    @list.active.map(at => Highlight { letters: letters_in(@typed), word: @suggestions[at] })
 
-  // This can be several words, if they were held up by a mumble that has since been removed.
+  // This can be several words, if what held them up has since been corrected or removed.
   live can_finish_typing = not read_typed("{@typed} ", @typable).words.is_empty()
+  pub live stuck_word: Text? = unknown_word(@typed, @typable)
 
   pub live notes: Notes = progress.notes_on(crow.number)
   pub live notebook = Notebook(@puzzle, @notes)
@@ -99,7 +100,7 @@ pub helper visit(crow: Crow) {
   }
 
   pub live narration: Text = match @shown {
-    :composing => wording.prospect(@speech, @precedent, unknown_word(@typed, @typable))
+    :composing => wording.prospect(@speech, @precedent, @stuck_word)
     :reciting(_) => "She closes her eyes and preens…"
     :answered(entry) => wording.reaction(@puzzle, entry, is_studying: @is_studying)
     :dared(_) => wording.dare_so_far(@rounds)
@@ -178,14 +179,25 @@ pub helper visit(crow: Crow) {
     revise(it => it.add(word))
   }
 
-  pub fn type_in(text: Str) {
+  // The field now holds `text`, after an edit that put `entered` into it.
+  pub fn type_in(text: Str, entered: Str) {
+    if finishes_word(entered) { take_words(text) } else { leave_waiting(text) }
+  }
+
+  fn leave_waiting(text: Str) {
+    @typed = text
+    revise(_ => {})
+  }
+
+  fn take_words(text: Str) {
     found = read_typed(text, @typable, highlight: @highlight)
     @typed = found.rest
     revise(it => for word in found.words { it.add(word) })
   }
 
   fn finish_typing() {
-    if @can_finish_typing { type_in("{@typed} ") }
+    if @typed.is_empty() { return }
+    if @can_finish_typing or @stuck_word is none { take_words("{@typed} ") }
   }
 
   // Begins the speech, or skips to her answer if it has already begun.

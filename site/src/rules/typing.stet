@@ -2,6 +2,19 @@
 import ./words { Word }
 
 const punctuation = [",", ".", "!", "?", ";", ":", "\"", "“", "”"]
+const space = ascii_set(" ")
+
+fn with_marks_as_spaces(text: Str) -> Text {
+  var spaced: Text = text
+  for mark in punctuation { spaced = spaced.replace(mark, " ") }
+  spaced
+}
+
+// Whether typing or pasting this finishes a word. Spaces that were already in the field don't.
+pub fn finishes_word(entered: Str) -> Bool { with_marks_as_spaces(entered).has(' ') }
+
+// A word that's being corrected may have spaces around it.
+pub fn letters_in(text: Str) -> Str { text.trim_start().trim_end_chars(space) }
 
 // The tiles that start with these letters, in either case.
 pub fn completions(letters: Str, tiles: [Word]) -> List<Word> {
@@ -18,9 +31,7 @@ pub data Typed { words: List<Word>, rest: Text }
 // and any other becomes the first tile that it could be. `rest` has the word that's still being
 // typed, or else everything from the first word that has no tile. A mumble uses up its tile.
 pub fn read_typed(text: Str, tiles: [Word], highlight: Highlight? = none) -> Typed {
-  var spaced: Text = text
-  for mark in punctuation { spaced = spaced.replace(mark, " ") }
-
+  spaced = with_marks_as_spaces(text)
   var words = List<Word>(), rest: Str = spaced.trim_start()
   while rest.cut(' ') is (letters, some(after)) {
     if words.is_empty() and highlight is some(seen) and seen.letters.starts_with(letters) {
@@ -36,8 +47,9 @@ pub fn read_typed(text: Str, tiles: [Word], highlight: Highlight? = none) -> Typ
   Typed { words, rest }
 }
 
-// The first word of the text, if no tile starts that way.
+// The first word that would be left in the field if this text were finished.
 pub fn unknown_word(text: Str, tiles: [Word]) -> Text? {
-  (letters, _) = text.cut(' ')
-  if letters.is_empty() or not completions(letters, tiles).is_empty() { none } else { letters }
+  left = read_typed("{text} ", tiles).rest
+  (letters, _) = left.cut(' ')
+  if letters.is_empty() { none } else { letters }
 }
