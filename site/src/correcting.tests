@@ -1,4 +1,5 @@
 // Changing text that's waiting in the field.
+import random { Rng }
 import test_tabs { BrowserTab, css, open_tab, role }
 import ./playing { draft, narration }
 import ./rules/crows { Crow }
@@ -102,36 +103,26 @@ test "once one typo is corrected, the page points out the next, until there's no
   expect desk(tab) == ("your voice is", "darker than honey ")
 }
 
-type Place = Int where 0 <= it <= 15
-type Change = typing(Letters) | pasting(Letters) | backspace | delete
-data Edit { from: Place, size: Place, change: Change }
-
-table Letters | text: Str {
-  initial     | "d"
-  ending      | "er"
-  word        | "gaze"
-  mumble      | "mu"
-  stray       | "#"
-}
-
+type Change = typing | pasting | backspace | delete
 type Finish = space | mark | speak | tile
 
-// Makes the edit in the tab, and returns what a plain field would then hold.
-fn make_edit(tab: BrowserTab, text: Str, made: Edit) -> Text {
-  var from = made.from % (text.size + 1)
-  var to = min(from + made.size % 6, text.size), letters = ""
+const scraps: List<Text> = ["d", "er", "gaze", "mu", "#"]
+
+// Makes a random edit in the tab, and returns what a plain field would then hold.
+fn make_edit(tab: BrowserTab, text: Str, edit rng: Rng) -> Text {
+  var from = rng.below(text.size + 1)
+  var to = min(from + rng.below(4), text.size), letters = ""
   select(tab, from, to - from)
-  match made.change {
-    :typing(it) => {
-      press_each(tab, it.text)
-      letters = it.text
+  match Change.all[rng.below(Change.all.size)] {
+    :typing => {
+      letters = scraps[rng.below(scraps.size)]
+      press_each(tab, letters)
     }
-    :pasting(it) => {
-      tab.paste(field, it.text)
-      letters = it.text
+    :pasting => {
+      letters = scraps[rng.below(scraps.size)]
+      tab.paste(field, letters)
     }
-    // In an empty field, Backspace would erase a tile.
-    :backspace => if not text.is_empty() {
+    :backspace => {
       tab.press("backspace")
       if from == to { from = max(from - 1, 0) }
     }
@@ -156,17 +147,23 @@ fn plain_tiles(words: [Str]) -> List<Text> {
   found
 }
 
-test "letters are edited as in a plain field, and then each word is taken once" (
-  edits: [Edit; 3],
-  finish: Finish,
-) {
+test "letters are edited as in a plain field, and then each word is taken once" {
   set_time_limit(4m)
-  var text = "mu is th x ho "
+  (finish, round) = (each(Finish.all), each(0..5))
+  var rng = random.stream(round, Int(finish)), text = "mu is th x ho "
   tab = open_tab("/")
   tab.set_frame_rate(4)
   tab.paste(field, "mumble {text}")
-  for made in edits {
-    text = make_edit(tab, text, made)
+
+  // Half the time the word that holds up the rest goes first, so that the rest could be taken.
+  if rng.chance(0.5) {
+    select(tab, 0, 2)
+    tab.press("delete")
+    text = " is th x ho "
+  }
+
+  for _ in 0..3 {
+    text = make_edit(tab, text, edit rng)
     expect desk(tab) == ("mumble", text)
   }
 
