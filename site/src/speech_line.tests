@@ -1,4 +1,4 @@
-import test_tabs { BrowserTab, open_blank_tab, wait }
+import test_tabs { BrowserTab, css, open_blank_tab, wait }
 import ./playing { draft }
 
 with test_tabs
@@ -27,4 +27,67 @@ test "a tile that a finger lifts and puts back stays, and a quick tap then remov
   expect draft(tab) == speech
   tab.tap(voice)
   expect draft(tab) == "your is sweeter than honey"
+}
+
+type Pointer = finger | mouse
+type Removal = tap | click | key
+
+// Points are measured from the line, since a tile that has lifted follows the pointer.
+const line = css("#speech")
+
+fn slide(tab: BrowserTab, pointer: Pointer, x: F64, y: F64) {
+  if pointer == :finger { tab.finger_move(line, x, y) } else { tab.point_at(line, x, y) }
+}
+
+// Presses "voice" for a while, goes some way down and back, and lets go. Returns whether the page
+// showed the tile as lifted.
+fn handle_voice(tab: BrowserTab, pointer: Pointer, rest: Duration, distance: F64) -> Bool {
+  (outer, tile) = (tab.bounding_box(line), tab.bounding_box(voice))
+  (x, y) = (tile.x - outer.x + 20.0, tile.y - outer.y + 10.0)
+  if pointer == :finger {
+    tab.finger_down(line, x, y)
+  } else {
+    tab.point_at(line, x, y)
+    tab.pointer_down()
+  }
+
+  wait(rest)
+  slide(tab, pointer, x, y + distance)
+  slide(tab, pointer, x, y)
+  has_lifted = tab.attribute("Move voice", "aria-pressed") == "true"
+  if pointer == :finger { tab.finger_up() } else { tab.pointer_up() }
+  has_lifted
+}
+
+test "a press either lifts a tile or removes it, and what comes next can still remove it" {
+  set_time_limit(4m)
+  (pointer, rest) = (each(Pointer.all), each(50ms, 400ms, 2s))
+  tab = open_touch_screen()
+  for (distance, removal) in [(0.0, Removal.key), (2.0, :click), (14.0, :tap), (30.0, :key)] {
+    // A finger that sets off at once is scrolling.
+    if pointer == :finger and rest == 50ms and distance > 2.0 { continue }
+    has_lifted = handle_voice(tab, pointer, rest, distance)
+    expect has_lifted == if pointer == :finger { rest > 50ms } else { distance > 2.0 }
+    if has_lifted {
+      expect draft(tab) == speech
+      match removal {
+        :tap => tab.tap(voice)
+        :click => tab.click(voice)
+        :key => tab.press_in(voice, "enter")
+      }
+    }
+
+    expect draft(tab) == "your is sweeter than honey"
+    tab.click("Clear")
+    tab.paste("Type a word", "{speech} ")
+  }
+}
+
+test "a finger can take a tile elsewhere" {
+  tab = open_touch_screen()
+  tab.finger_down(voice, 20.0, 15.0)
+  wait(1s)
+  tab.finger_move(line, 15.0, 25.0)
+  tab.finger_up()
+  expect draft(tab) == "voice your is sweeter than honey"
 }
