@@ -22,7 +22,8 @@ but she still longs to hear "midnight".
 ## Playing
 
 - Click tiles or type words, and press **Speak**. In your speech, click a tile to remove it, drag it
-  to move it, or click a gap to insert there.
+  to move it, or click a gap to insert there. A finger lifts a tile by resting on it. Letting go of a
+  lifted tile never removes it.
 - A space finishes a typed word, and so does any of `, . ! ? ; :` or a double quotation mark, straight
   or curly. Any other stray character is refused.
 - Typing, pasting or deleting letters anywhere in the field changes nothing else, there or in your speech.

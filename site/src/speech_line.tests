@@ -63,13 +63,17 @@ test "a press either lifts a tile or removes it, and what comes next can still r
   set_time_limit(4m)
   (pointer, rest) = (each(Pointer.all), each(50ms, 400ms, 2s))
   tab = open_touch_screen()
-  for (distance, removal) in [(0.0, Removal.key), (2.0, :click), (14.0, :tap), (30.0, :key)] {
+  for (distance, removal) in [(0.0, Removal.key), (2.0, :click), (14.0, :tap), (30.0, :tap)] {
     // A finger that sets off at once is scrolling.
     if pointer == :finger and rest == 50ms and distance > 2.0 { continue }
     has_lifted = handle_voice(tab, pointer, rest, distance)
     expect has_lifted == if pointer == :finger { rest > 50ms } else { distance > 2.0 }
     if has_lifted {
       expect draft(tab) == speech
+
+      // A mouse's drop is a click on the list, so Stet takes a press right after it for a double
+      // one.
+      if pointer == :mouse { wait(1s) }
       match removal {
         :tap => tab.tap(voice)
         :click => tab.click(voice)
