@@ -22,10 +22,16 @@ await with_tab(async (send) => {
   const commit = (text) => send("Input.insertText", { text });
   const cancel = () => compose("");
   const type_space = () => press(" ", { text: " " });
+  const press_down = () => press("ArrowDown", { windowsVirtualKeyCode: 40 });
   const texts = (selector) =>
     evaluate(`[...document.querySelectorAll("${selector}")].map((it) => it.textContent)`);
   const speech = async () => (await texts(".speech-line .tile")).join(" ");
   const desk = async () => [await speech(), await evaluate(`${field}.value`)];
+
+  async function paste(text) {
+    await evaluate(`navigator.clipboard.writeText(${JSON.stringify(text)})`);
+    await press("v", { modifiers: 2, commands: ["paste"] });
+  }
 
   async function clear() {
     await evaluate(`[...document.querySelectorAll("button")].find((it) => it.textContent === "Clear").click()`);
@@ -48,4 +54,64 @@ await with_tab(async (send) => {
     await cancel();
     assert.deepEqual(await desk(), ["", ""]);
   }
+
+  async function select_held_up_word() {
+    await paste("your mumble is mumble than honey ");
+    await evaluate(`${field}.setSelectionRange(0, 6)`);
+  }
+
+  const starts = {
+    "an empty field": async () => {},
+    "a word that's begun": () => paste("O d"),
+    "a highlight that has moved": () => paste("O d").then(press_down),
+    "a word that holds up others": select_held_up_word,
+  };
+
+  // The desk after an edit, and again after a space.
+  async function desks_after(start, edit) {
+    await clear();
+    await start();
+    await edit();
+    const edited = await desk();
+    await type_space();
+    return [edited, await desk()];
+  }
+
+  // Wherever it begins and whatever it goes through, composing ends as pasting or deleting does.
+  for (const [name, start] of Object.entries(starts)) {
+    for (const drafts of [["g"], ["gaze ", "gaze, is mumble "], [" ", "x y"]]) {
+      for (const last of ["", "arker", " ", "!", " Crow your", "far sweeter. ", "mu mu x "]) {
+        const composed = await desks_after(start, async () => {
+          const before = await speech();
+          for (const text of drafts) {
+            await compose(text);
+            assert.equal(await speech(), before, `composing “${text}” at ${name} changed the speech`);
+          }
+
+          await (last === "" ? cancel() : commit(last));
+        });
+
+        const plain = await desks_after(start, async () => {
+          await paste(last === "" ? "g" : last);
+          if (last === "") await press("Backspace", { windowsVirtualKeyCode: 8 });
+        });
+
+        assert.deepEqual({ name, drafts, last, desks: composed }, { name, drafts, last, desks: plain });
+      }
+    }
+  }
+
+  // A phone's keyboard composes every word, so a suggestion can be picked before it's committed.
+  await clear();
+  await compose("vo");
+  assert.deepEqual(await texts("[role=option]"), ["voice"]);
+  await evaluate(`document.querySelector("[role=option]").click()`);
+  await paste("is ");
+  assert.deepEqual(await desk(), ["voice is", ""]);
+
+  // Leaving the field commits.
+  await clear();
+  await compose("your voice");
+  await evaluate(`${field}.blur()`);
+  assert.deepEqual(await desk(), ["your", "voice"]);
 });
