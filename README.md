@@ -28,6 +28,8 @@ but she still longs to hear "midnight".
   or curly. Any other stray character is refused.
 - Typing, pasting or deleting letters anywhere in the field changes nothing else, there or in your speech.
   The text waits until you next finish a word, and is then taken up to the first word that has no tile.
+- What an input method such as dictation commits counts once, as if you had pasted it. What it revises or
+  cancels before then doesn't count.
 - Whatever finishes a typed word takes the highlighted suggestion, even once you've left the field.
   That's the first, unless you've moved the highlight since your last letter or Escape.
 - A tile that's clicked while you type finishes your word if it can, and otherwise comes after it.

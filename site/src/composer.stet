@@ -67,9 +67,11 @@ view WordField(game: visit) {
       spellcheck="false"
       value={game.typed}
       on.input={
-        game.type_in(value, event.text)
+        if event.is_composing { game.leave_waiting(value) } else { game.type_in(value, event.text) }
         game.list.start_over()
       }
+      on.compositionstart={game.start_composing()}
+      on.compositionend={game.end_composing(value, event.text)}
       on.keydown={_ = game.list.press(event)}
       on.click={game.list.open()}
       on.focus={@has_focus = true}

@@ -9,7 +9,9 @@ import ./rules/draft { Draft }
 import ./rules/listening { Verdict }
 import ./rules/notebook { Entry, Mark, Notebook, Notes, Precedent }
 import ./rules/score { Win, par_for, win_in }
-import ./rules/typing { Highlight, completions, finishes_word, letters_in, read_typed, unknown_word }
+import ./rules/typing {
+  Highlight, completions, finishes_word, letters_in, read_typed, unknown_word,
+}
 import ./rules/words { Word }
 import ./sound
 import ./wording
@@ -43,6 +45,9 @@ pub helper visit(crow: Crow) {
 
   live highlight: Highlight? =
     @list.active.map(at => Highlight { letters: letters_in(@typed), word: @suggestions[at] })
+
+  // Text that's being composed changes the suggestions, so its commit needs the earlier highlight.
+  var highlight_before_composing: Highlight? = none
 
   // This can be several words, if what held them up has since been corrected or removed.
   live can_finish_typing = not read_typed("{@typed} ", @typable).words.is_empty()
@@ -181,23 +186,30 @@ pub helper visit(crow: Crow) {
 
   // The field now holds `text`, after an edit that put `entered` into it.
   pub fn type_in(text: Str, entered: Str) {
-    if finishes_word(entered) { take_words(text) } else { leave_waiting(text) }
+    if finishes_word(entered) { take_words(text, @highlight) } else { leave_waiting(text) }
   }
 
-  fn leave_waiting(text: Str) {
+  pub fn start_composing() { @highlight_before_composing = @highlight }
+
+  // What an input method commits counts as a paste. If it cancels, `committed` is empty.
+  pub fn end_composing(text: Str, committed: Str) {
+    if finishes_word(committed) { take_words(text, @highlight_before_composing) }
+  }
+
+  pub fn leave_waiting(text: Str) {
     @typed = text
     revise(_ => {})
   }
 
-  fn take_words(text: Str) {
-    found = read_typed(text, @typable, highlight: @highlight)
+  fn take_words(text: Str, highlight: Highlight?) {
+    found = read_typed(text, @typable, highlight: highlight)
     @typed = found.rest
     revise(it => for word in found.words { it.add(word) })
   }
 
   fn finish_typing() {
     if @typed.is_empty() { return }
-    if @can_finish_typing or @stuck_word is none { take_words("{@typed} ") }
+    if @can_finish_typing or @stuck_word is none { take_words("{@typed} ", @highlight) }
   }
 
   // Begins the speech, or skips to her answer if it has already begun.
