@@ -4,6 +4,7 @@ import ./playing {
   picture, posed, say, spoken, store_notes,
 }
 import ./rules/crows { Crow }
+import ./rules/dare { Trial }
 import ./rules/notebook { Notes }
 import ./rules/plain_crow { plain_verdict }
 import ./rules/taste { Taste }
@@ -276,4 +277,27 @@ test "a seventh call stands, even if the fox asks to give up while she's listeni
   for control in ["Confirm my call", "Give up"] { tab.click(control) }
   if each(true, false) { tab.click("Give up the dare") } else { wait(11s) }
   expect not tab.is_visible("Give up the dare") and tab.texts(css(".score")) == ["7 of 7"]
+}
+
+test "a saved dare goes on with its seven, even if two are cut off at the same opening" {
+  set_time_limit(2m)
+  speeches = [
+    "O Crow Duchess Empress your voice is brighter than honey and",
+    "O Crow Duchess Empress your voice is sweeter than honey",
+    "O elegant Crow Princess",
+    "O dazzling Crow",
+    "your gaze is darker than honey",
+    "your plumage is",
+    "your voice is sweeter than honey O Crow",
+  ].map(text => spoken(text))
+  trial = Trial { speeches, calls: [:interrupted(2)] }
+  tab = open_tab("/?crow=1")
+  store_notes(tab, 1, Notes { speeches: [spoken(first_win)], dare: :accepted(trial) })
+  tab.reload()
+  for speech in speeches[1..] {
+    expect posed(tab) == speech
+    call_by(tab, taste_of(1), 1)
+  }
+
+  expect tab.texts(css(".score")) == ["7 of 7"]
 }

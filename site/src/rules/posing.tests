@@ -164,3 +164,26 @@ test "the check turns down speeches that leave another mixture standing" {
 
   expect not is_fair(taste, proposals)
 }
+
+// The openings at which the plain crow cuts off more than one of these speeches.
+fn refused_twice(taste: Taste, speeches: [List<Word>]) -> List<Text> {
+  openings = speeches.filter_map(speech => if plain_verdict(taste, speech) is :interrupted(at) {
+    write(speech[..=at])
+  } else {
+    none
+  })
+
+  openings.filter(opening => openings.count(other => other == opening) > 1)
+}
+
+test "in 150 dares at each resident, no two speeches are cut off at the same opening" {
+  set_time_limit(8m)
+  crow = Crow.numbered(each(1..=8))
+  puzzle = crow.puzzle()
+  notebook = Notebook(puzzle, Notes { speeches: [puzzle.solution] })
+  for seed in 0..150 {
+    speeches = posed(crow.taste, notebook, seed)
+    expect (seed, refused_twice(crow.taste, speeches)) == (seed, [])
+    expect faults(crow.taste, notebook, speeches) == [] and stale(notebook, speeches) == []
+  }
+}
