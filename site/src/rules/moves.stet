@@ -5,7 +5,7 @@ import ./dare { Dare, Trial }
 import ./listening { Verdict, judge }
 import ./mixtures { have_same_tiles }
 import ./notebook { Notebook, Notes }
-import ./posing { pins_down, pose }
+import ./posing { pins_down, pose, repeats_no_refusal }
 import ./puzzle { Puzzle }
 import ./score { Win, win_in }
 import ./taste { Taste }
@@ -38,10 +38,13 @@ pub fn play(puzzle: Puzzle, taste: Taste, edit notes: Notes, move: Move) -> Bool
   // The wren tells no more after a win.
   claim notes.hints == before.hints + if move is :hint and not was_won { 1 } else { 0 }
 
-  // A dare begins just when a winner accepts it, and pins her down.
+  // A dare begins just when a winner accepts it, pins her down, and gives no call away.
   claim if move is :acceptance(_) { result == (was_won and before.dare is :unanswered) }
   claim if move is :acceptance(_) and result {
-    notes.dare is :accepted(trial) and trial.calls.is_empty() and pins_down(trial.speeches, taste)
+    notes.dare is :accepted(trial)
+      and trial.calls.is_empty()
+      and pins_down(trial.speeches, taste)
+      and repeats_no_refusal(trial.speeches, taste.grammar())
   }
 
   // A call is taken only for the first speech that has none, and leaves the earlier calls alone.

@@ -28,6 +28,7 @@ pub fn pose(taste: Taste, notebook: Notebook, edit rng: Rng) -> List<List<Word>>
 
   claim every speech in result { makes_sense(speech, taste) }
   claim pins_down(result, taste)
+  claim repeats_no_refusal(result, taste.grammar())
 
   search = Search(taste, notebook)
   for _ in 0..most_attempts {
@@ -52,6 +53,18 @@ pub spec fn pins_down(speeches: [List<Word>], taste: Taste) -> Bool {
     if other != taste and have_same_tiles(taste, other) {
       any speech in speeches {
         judge(other.grammar(), speech) != judge(taste.grammar(), speech)
+      }
+    }
+  }
+}
+
+// Whether no speech begins with the opening at which she cuts off another, which would give its
+// call away.
+pub spec fn repeats_no_refusal(speeches: [List<Word>], grammar: Grammar) -> Bool {
+  every one in 0..speeches.size {
+    every other in 0..speeches.size {
+      if other != one and judge(grammar, speeches[one]) is :interrupted(at) {
+        speeches[other].size <= at or speeches[other][..at + 1] != speeches[one][..at + 1]
       }
     }
   }
