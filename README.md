@@ -88,6 +88,8 @@ but she still longs to hear "midnight".
 - None of the seven is in the notebook. Nor does one begin with an opening that you've seen her refuse,
   except that the magpie may repeat such an opening when nothing else pins the crow down. If her greeting
   comes last, there may be only 441 ways to reach a wrong treasure, and a notebook can hold them all.
+- That exception is only for the notebook's openings: no two of the seven are ever cut off at the same
+  one. A dare that an earlier version drew keeps its speeches, even if two of them are.
 - Her seventh answer brings your score and her rules. All seven right earns a feather, unless you
   asked the wren. Starting a crow over erases her dare and her feather too.
 
@@ -119,7 +121,7 @@ These are **proved**, for every grammar that the program can hold, and speeches 
 | A word of the draft is marked as heard, or as refused, exactly if the notebook shows her taking it that way after the same opening. The words after a refused one are marked as wasted. | `Notebook.precedent`, `Precedent.mark` |
 | An opening that's marked as heard can still be finished, and one that's marked as refused can't. | `Notebook.precedent` |
 | The tiles to strike out are exactly those that she has refused where the next tile would land. None of them could lead to a compliment there. While you're typing a word, the page strikes out only those that would finish it, which is only tested. | `Notebook.refused_after`, `Draft.add` |
-| The magpie's seven speeches are all different, have at most 24 words and no mumble, and get each of the three answers. Some mixture would listen to the end of each, and every mixture but hers answers at least one differently. The search for them isn't proved: all this is checked each time you accept a dare. | `pose`, `mixtures_like` |
+| The magpie's seven speeches are all different, have at most 24 words and no mumble, and get each of the three answers. None begins with the opening at which she cuts off another. Some mixture would listen to the end of each, and every mixture but hers answers at least one differently. The search for them isn't proved: all this is checked each time you accept a dare. | `pose`, `mixtures_like` |
 | The right call is the answer that she'd give you for that speech, whatever the required words. | `Round.new`, `Dare.rounds` |
 | The feather takes seven right calls and no hints. Calling by her own mixture earns it, and calling by any other doesn't. | `Dare.earns_feather`, `is_earned_by` |
 | A dare begins only when a winner accepts it, and only once. No speech enters the notebook while it's under way, and the dare doesn't change once it's over. | `play` |

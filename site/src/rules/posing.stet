@@ -64,7 +64,7 @@ pub spec fn repeats_no_refusal(speeches: [List<Word>], grammar: Grammar) -> Bool
   every one in 0..speeches.size {
     every other in 0..speeches.size {
       if other != one and judge(grammar, speeches[one]) is :interrupted(at) {
-        speeches[other].size <= at or speeches[other][..at + 1] != speeches[one][..at + 1]
+        not speeches[other].starts_with(speeches[one][..at + 1])
       }
     }
   }
@@ -77,7 +77,18 @@ fn is_fair(taste: Taste, proposals: [Proposal]) -> Bool {
     and speeches.all(speech => speech.size <= longest_posed and not speech.has(:mumble))
     and get_every_answer(taste.grammar(), speeches)
     and proposals.all(it => has_listener(taste, it.speech, it.listener))
+    and have_own_refusals(taste.grammar(), speeches)
     and rule_out_others(taste, speeches)
+}
+
+// Whether each opening that she cuts off begins just one of the speeches.
+fn have_own_refusals(grammar: Grammar, speeches: [List<Word>]) -> Bool {
+  claim if result { repeats_no_refusal(speeches, grammar) }
+
+  speeches.all(speech => match judge(grammar, speech) {
+    :interrupted(at) => speeches.count(it => it.starts_with(speech[..at + 1])) == 1
+    else => true
+  })
 }
 
 fn get_every_answer(grammar: Grammar, speeches: [List<Word>]) -> Bool {

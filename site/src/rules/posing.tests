@@ -17,6 +17,17 @@ fn posed(taste: Taste, notebook: Notebook, seed: Int) -> List<List<Word>> {
   pose(taste, notebook, edit rng)
 }
 
+// The openings at which the plain crow cuts off more than one of these speeches.
+fn refused_twice(taste: Taste, speeches: [List<Word>]) -> List<Text> {
+  openings = speeches.filter_map(speech => if plain_verdict(taste, speech) is :interrupted(at) {
+    write(speech[..=at])
+  } else {
+    none
+  })
+
+  openings.filter(opening => openings.count(other => other == opening) > 1)
+}
+
 // How the speeches break the dare's rules, apart from being fresh. This goes by the plain crow.
 fn faults(taste: Taste, notebook: Notebook, speeches: [List<Word>]) -> List<Text> {
   var found = List<Text>()
@@ -34,6 +45,7 @@ fn faults(taste: Taste, notebook: Notebook, speeches: [List<Word>]) -> List<Text
   if not answers.any(answer => answer is :interrupted(_)) { found.push("none is cut off") }
   if not answers.has(:unfinished) { found.push("none is unfinished") }
   if not answers.has(:complete) { found.push("none is whole") }
+  for opening in refused_twice(taste, speeches) { found.push("refused twice: {opening}") }
 
   perfect = mixtures.filter(other => speeches.map(it => plain_verdict(other, it)) == answers)
   if perfect != [taste] { found.push("{perfect.size} mixtures get all seven") }
@@ -165,25 +177,14 @@ test "the check turns down speeches that leave another mixture standing" {
   expect not is_fair(taste, proposals)
 }
 
-// The openings at which the plain crow cuts off more than one of these speeches.
-fn refused_twice(taste: Taste, speeches: [List<Word>]) -> List<Text> {
-  openings = speeches.filter_map(speech => if plain_verdict(taste, speech) is :interrupted(at) {
-    write(speech[..=at])
-  } else {
-    none
-  })
-
-  openings.filter(opening => openings.count(other => other == opening) > 1)
-}
-
-test "in 150 dares at each resident, no two speeches are cut off at the same opening" {
+test "150 dares at each resident are fair, and none has two speeches cut off at one opening" {
   set_time_limit(8m)
   crow = Crow.numbered(each(1..=8))
   puzzle = crow.puzzle()
   notebook = Notebook(puzzle, Notes { speeches: [puzzle.solution] })
   for seed in 0..150 {
     speeches = posed(crow.taste, notebook, seed)
-    expect (seed, refused_twice(crow.taste, speeches)) == (seed, [])
-    expect faults(crow.taste, notebook, speeches) == [] and stale(notebook, speeches) == []
+    expect (seed, faults(crow.taste, notebook, speeches), stale(notebook, speeches))
+      == (seed, [], [])
   }
 }

@@ -19,6 +19,11 @@ const most_steps = 100_000
 // `answer` is the crow's, and `listener` is a mixture that would listen to the end.
 pub data Proposal { speech: List<Word>, answer: Verdict, listener: Taste }
 
+// The words that the magpie would get to say.
+fn Proposal.spoken(self) -> [Word] {
+  if @answer is :interrupted(at) { @speech[..at + 1] } else { @speech }
+}
+
 data Mixture { taste: Taste, grammar: Grammar }
 
 // `spoken` has the notebook's speeches, as far as each one got.
@@ -58,7 +63,7 @@ pub fn Search.propose(self, edit rng: Rng) -> List<Proposal>? {
 
     best = try shortlist.min_by(it => standing.count(rival => rival.agrees_on(it)))
     standing.retain(rival => rival.agrees_on(best))
-    if not chosen.any(it => it.speech == best.speech) { chosen.push(best) }
+    if not chosen.any(it => it.spoken() == best.spoken()) { chosen.push(best) }
   }
 
   if standing.is_empty() { chosen } else { none }
@@ -138,10 +143,7 @@ fn Search.disputed_by(self, rival: Mixture, speech: [Word]) -> Proposal? {
 }
 
 // A speech that begins with a refused opening would get just as far as that one did.
-fn Search.is_fresh(self, proposal: Proposal) -> Bool {
-  end = if proposal.answer is :interrupted(at) { at + 1 } else { proposal.speech.size }
-  not @spoken.has(proposal.speech[..end])
-}
+fn Search.is_fresh(self, proposal: Proposal) -> Bool { not @spoken.has(proposal.spoken()) }
 
 // A compliment by this grammar, which may have one word changed for another of its kind, and may
 // stop a little short.
