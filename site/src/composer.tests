@@ -1,5 +1,5 @@
 import test_tabs { BrowserTab, css, open_tab, role, wait }
-import ./playing { draft, narration, say }
+import ./playing { draft, narration, say, win_first_crow }
 
 with test_tabs
 
@@ -198,4 +198,32 @@ test "from the tile that she refused, Left and Right go to the gaps beside it" {
   for key in keys.words() { tab.press_in(field, key) }
   tab.type(field, "is ")
   expect draft(tab) == edited
+}
+
+test "back at a crow that's been won, Speak and Enter say why the field's text stops a speech" {
+  set_time_limit(3m)
+  (text, reason) = each(
+    ("your mumble is mumble than honey ", "A speech can have only one mumble."),
+    ("your voice is darkr than honey ", "The fox has no tile for “darkr”."),
+  )
+
+  tab = open_tab("/")
+  win_first_crow(tab)
+  tab.click("Clear")
+  tab.paste(field, text)
+  for (is_reloading, is_by_key) in [(true, false), (true, true), (false, false), (false, true)] {
+    expect narration(tab) == reason
+    if is_reloading {
+      tab.reload()
+    } else {
+      tab.click("Next crow")
+      tab.back()
+    }
+
+    expect narration(tab).starts_with("Overcome")
+    if is_by_key { tab.press_in(field, "enter") } else { tab.click("Speak") }
+  }
+
+  expect narration(tab) == reason
+  expect tab.name_of(css(".victory .wedges")) == "3 of 3 wedges" and tab.count(css(".entry")) == 1
 }
