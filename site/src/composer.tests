@@ -1,5 +1,8 @@
 import test_tabs { BrowserTab, css, open_tab, role, wait }
-import ./playing { draft, narration, say, win_first_crow }
+import ./playing {
+  draft, first_win, make_call, narration, say, spoken, store_notes, win_first_crow,
+}
+import ./rules/notebook { Notes }
 
 with test_tabs
 
@@ -226,4 +229,39 @@ test "back at a crow that's been won, Speak and Enter say why the field's text s
 
   expect narration(tab) == reason
   expect tab.name_of(css(".victory .wedges")) == "3 of 3 wedges" and tab.count(css(".entry")) == 1
+}
+
+// What can happen to the game while text is waiting in the field.
+type Interlude = nothing | win_elsewhere | finished_dare | surrender | fresh_start_elsewhere
+
+fn go_through(tab: BrowserTab, interlude: Interlude) {
+  if interlude == :nothing { return }
+  store_notes(tab, 1, Notes { speeches: [spoken(first_win)] })
+  match interlude {
+    :nothing | :win_elsewhere => {}
+    :finished_dare => {
+      tab.click("Accept the dare")
+      for _ in 0..7 { make_call(tab, :complete) }
+    }
+    :surrender => for control in ["See her rules", "Give up the dare"] { tab.click(control) }
+    :fresh_start_elsewhere => store_notes(tab, 1, Notes {})
+  }
+}
+
+test "whatever has happened since the text was typed, Speak either speaks or says why not" {
+  set_time_limit(4m)
+  (interlude, is_reloading) = (each(Interlude.all), each(false, true))
+  (text, line) = each(
+    ("O Crow", "She closes her eyes and preens…"),
+    ("x", "The fox has no tile for “x”."),
+    ("mumble mu Crow ", "A speech can have only one mumble."),
+  )
+
+  tab = open_tab("/?crow=1")
+  tab.set_frame_rate(4)
+  tab.paste(field, text)
+  go_through(tab, interlude)
+  if is_reloading { tab.reload() }
+  tab.click("Speak")
+  expect narration(tab) == line
 }
