@@ -34,6 +34,8 @@ but she still longs to hear "midnight".
   That's the first, unless you've moved the highlight since your last letter or Escape.
 - A tile that's clicked while you type finishes your word if it can, and otherwise comes after it.
   It comes after several words that are waiting, too. Text that has no tile stays in the field.
+- Whenever text in the field stops Speak or Enter, the line above your speech says why, even at a crow
+  that you've won.
 - A speech counts from its first word, but that tab shows no result, even in the list of crows, until
   she answers. Editing the speech or going to another crow ends it early.
 - The notebook keeps every speech and her answer. Click one to go on from the words that she liked.

@@ -126,10 +126,15 @@ pub helper visit(crow: Crow) {
     @stage = :composing
   }
 
-  // Changing the draft ends any recital of it. This saves `typed` too, so change that first.
-  pub fn revise(change: fn(edit Draft)) {
+  // The line and the picture stop telling of a win or an answer.
+  fn turn_to_draft() {
     @is_studying = @win is not none
     stop_reciting()
+  }
+
+  // Changing the draft ends any recital of it. This saves `typed` too, so change that first.
+  pub fn revise(change: fn(edit Draft)) {
+    turn_to_draft()
     change(edit @draft)
     progress.save_draft(crow.number, SavedDraft { words: @speech, typed: @typed })
   }
@@ -212,11 +217,15 @@ pub helper visit(crow: Crow) {
     if @can_finish_typing or @stuck_word is none { take_words("{@typed} ", @highlight) }
   }
 
-  // Begins the speech, or skips to her answer if it has already begun.
+  // Begins the speech, or skips to her answer if it has already begun. If text is left in the
+  // field, the line says why instead.
   pub fn speak() {
     finish_typing()
-    if @speech.is_empty() or not @typed.is_empty() { return }
-    recite_or_skip(Entry(@puzzle, @speech), none)
+    if not @typed.is_empty() {
+      turn_to_draft()
+    } else if not @speech.is_empty() {
+      recite_or_skip(Entry(@puzzle, @speech), none)
+    }
   }
 
   pub fn accept_dare() {
