@@ -33,7 +33,8 @@ but she still longs to hear "midnight".
 - Whatever finishes a typed word takes the highlighted suggestion, even once you've left the field.
   That's the first, unless you've moved the highlight since your last letter or Escape.
 - A tile that's clicked while you type finishes your word if it can, and otherwise comes after it.
-  It comes after several words that are waiting, too. Text that has no tile stays in the field.
+  Of several words that are waiting, it can finish only the last, and only if no space follows that.
+  Text that has no tile stays in the field.
 - Whenever text in the field stops Speak or Enter, the line above your speech says why, even at a crow
   that you've won.
 - A speech counts from its first word, but that tab shows no result, even in the list of crows, until

@@ -91,6 +91,16 @@ test "a word that has spaces around it has suggestions, and a tile finishes it" 
   expect desk(tab) == ("O Duchess", "")
 }
 
+test "a tile finishes a word that's begun after waiting text, and otherwise comes after it all" {
+  (tile, ending) = each(("honey", "honey"), ("and", "honey and"))
+  tab = open_tab("/")
+  tab.paste(field, "your voice is darkr than hon")
+  select(tab, 4, 0)
+  tab.press("e")
+  tab.click(tile)
+  expect desk(tab) == ("your voice is darker than {ending}", "")
+}
+
 test "once one typo is corrected, the page points out the next, until there's none" {
   tab = open_tab("/")
   tab.paste(field, "your voice is darkr thn honey ")

@@ -185,6 +185,8 @@ pub helper visit(crow: Crow) {
 
   // The tile finishes the word that's being typed if it can, and otherwise comes after it.
   pub fn pick(word: Word) {
+    // Of several words that are waiting, only the last can still be being typed.
+    if @suggestions.is_empty() and @can_finish_typing { take_words(@typed, none) }
     if @suggestions.has(word) { @typed = "" } else { finish_typing() }
     revise(it => it.add(word))
   }
