@@ -5,19 +5,13 @@ String word tiles together and she preens, until the first word that can't belon
 Work out her rules from where she stops you. Then make a speech that has her three favorite words,
 and she'll open her beak. Then a magpie dares you to show that you really know them.
 
-It's a web page written in Stet, whose pages are experimental. It has only been tried in Chromium.
+It's a web page written in Stet, whose pages are experimental. It has only been tried in Chromium, and
+it doesn't support forced colors, such as Windows' high contrast.
 
     stet run --watch    # serves the page, and prints its address
-    stet test           # runs the tests, some of them in Chromium
+    stet test           # runs the tests, some of them in Chromium; --scripts adds those in test/
     stet prove          # proves the claims
     stet release        # writes the site to site/dist
-
-## An open question
-
-Should she take a mumble where the only tile that fits is one of her three words, as in "your voice is
-darker than mumble" at crow 3? For now she does, since she takes it for any tile that suits her. "It
-never stands in for one of her three words" is read as being about the win: that's a proper compliment,
-but she still longs to hear "midnight".
 
 ## Playing
 
@@ -25,7 +19,8 @@ but she still longs to hear "midnight".
   to move it, or click a gap to insert there. A finger lifts a tile by resting on it. Letting go of a
   lifted tile never removes it.
 - A space finishes a typed word, and so does any of `, . ! ? ; :` or a double quotation mark, straight
-  or curly. Any other stray character is refused.
+  or curly. Any other stray character is refused, and that includes a tab character or a no-break
+  space. Only a tab that comes before a word's first letter is passed over.
 - Typing, pasting or deleting letters anywhere in the field changes nothing else, there or in your speech.
   The text waits until you next finish a word, and is then taken up to the first word that has no tile.
 - What an input method such as dictation commits counts once, as if you had pasted it. What it revises or
@@ -57,12 +52,16 @@ but she still longs to hear "midnight".
   doesn't know. The next save drops those, and keeps the old text in "flatter-a-crow.replaced".
 - Saving has a limit: if two tabs save within a few milliseconds, one change may be lost, even a
   winning speech or a call.
+- A version from before the mumble can't read a save that has one, and playing on it can set those
+  games aside.
 
 ## The mumble
 
 - At every crow, the tray ends with a blank tile, "mumble". She takes it for any one of her tiles that
   suits her. It stands for exactly one word, and the page never says which.
 - It never counts as one of her three words. Otherwise a speech with it wins and scores like any other.
+- She takes it even where only one of her three words would fit, and it doesn't count as that word. At
+  crow 3, "your voice is darker than mumble" is a proper compliment, but she still longs for "midnight".
 - It's clicked, typed, moved and removed like any tile, also when studying. It's the last suggestion,
   so "m" still gives "midnight". The magpie and the wren never use it.
 - A speech can hold one, and while yours does, the tile is disabled. A second that's typed or pasted
@@ -167,8 +166,8 @@ These are **only tested**:
   search's limit. All 99,999,999 numbers found theirs in one native run, which is too slow for a test.
 - The mixtures that the dare counts are those whose grammars give her tiles, and its speeches use only
   those tiles.
-- The magpie finds a fair dare, as the plain crow sees it, for each resident and about 130 other
-  mixtures. One run, too slow for a test, did so for all 11,520.
+- The magpie finds a fair dare, as the plain crow sees it, 150 times for each resident, and for about
+  130 other mixtures. One run, too slow for a test, did so for all 11,520.
 - The dare's speeches are new to the notebook, even one of over 2,000 speeches that leaves just one
   wrong treasure untried. Each answer turns up at each of the seven places.
 - The page gives the rules the right crow, notes, draft, call and par, and shows what they answer. It
@@ -180,6 +179,10 @@ These are **only tested**:
 - Saying a speech again doesn't add to the count against par.
 - The mumble's tile is in the tray and is disabled when it should be, a second stays in the field, and
   the page never names the word that one stands for.
+- Editing letters in the field does what it would in a plain field, and adds no word. Composed text ends
+  as the same text would if it were pasted, which [a script](test/composing.mjs) tries in Chromium.
+- A tile that has lifted stays when it's let go, and a quick tap removes one.
+- Speak either begins the speech or says which text stops it, even after a win, a dare or a reload.
 - Starting over erases only the game that the player was asked about.
 - Par, typing, the suggested openers, the diagram, and every edit of the draft but adding a word and
   the arrows.
@@ -187,7 +190,8 @@ These are **only tested**:
 Tests play the sounds, but nothing checks how they sound. Nor can they read styles, so they take the
 diagram's font size and the narration's colors on trust, and can't tell that only one suggestion looks
 highlighted. Par hasn't been tried on players. The dare is tested by keyboard, by touch and by its
-controls' names, but not with a real screen reader. Accepting was timed by hand in Chromium, at up to
+controls' names, but not with a real screen reader. Touch and input methods are Chromium's emulation,
+and haven't been tried on a real phone. Accepting was timed by hand in Chromium, at up to
 0.5 seconds for a crow with 4,000 mixtures, and 0.7 with a notebook of 2,000 speeches. With the
 processor slowed four times, that crow took 1 to 2 seconds.
 

@@ -50,3 +50,12 @@ test "any other stray character is refused, and stays in the field" {
     expect read_typed("O Crow{stray} ", tiles) == Typed { words: [:o], rest: "Crow{stray} " }
   }
 }
+
+test "a tab or a no-break space is a stray character, but a tab before a word is passed over" {
+  for stray in ["\t", "\u{a0}"] {
+    expect unknown_word("O{stray}Crow", tiles) == "O{stray}Crow"
+    expect completions(letters_in("Crow{stray}"), tiles) == []
+  }
+
+  expect read_typed("O \tCrow ", tiles) == Typed { words: [:o, :crow], rest: "" }
+}
