@@ -38,7 +38,7 @@ pub fn play(puzzle: Puzzle, taste: Taste, edit notes: Notes, move: Move) -> Bool
   // The wren tells no more after a win.
   claim notes.hints == before.hints + if move is :hint and not was_won { 1 } else { 0 }
 
-  // A dare begins just when a winner accepts it, pins her down, and gives no call away.
+  // A dare begins just when a winner accepts it, pins her down, and repeats no refused opening.
   claim if move is :acceptance(_) { result == (was_won and before.dare is :unanswered) }
   claim if move is :acceptance(_) and result {
     notes.dare is :accepted(trial)
