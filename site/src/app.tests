@@ -1,5 +1,5 @@
 import test_tabs { BrowserTab, css, open_blank_tab, open_tab, wait }
-import ./playing { draft, narration, pick, say, win_first_crow }
+import ./playing { draft, field, go_to, narration, pick, say, slot_key, win_first_crow }
 
 with test_tabs
 
@@ -83,11 +83,7 @@ test "a wild crow's game that the first version saved gets the same answers" {
     + `"praise","covet","be","sweeter","than","midnight","yet","darker","than","starlight","forever"`
   speeches = `["o","dazzling","crow","duchess"],["o","crow"],["truly"],[` + winning + "]"
   tab = open_tab("/")
-  tab.store(
-    :local,
-    "flatter-a-crow",
-    `{"notes":[[4242,{"speeches":[` + speeches + `],"hints":1}]]}`,
-  )
+  tab.store(:local, slot_key, `{"notes":[[4242,{"speeches":[` + speeches + `],"hints":1}]]}`)
   tab.visit("/?crow=4242")
   expect crow_name(tab) == "Baroness Sootbeak"
   expect tab.texts(css(".plaque .tile")) == ["dazzling", "larks", "kings"]
@@ -106,8 +102,7 @@ test "a speech that's left halfway doesn't reach the next crow" {
   tab = open_tab("/")
   pick(tab, "O Crow Duchess")
   tab.click("Speak")
-  tab.click("Crows")
-  tab.click(css(".residents .name", text: "Mrs. Twopenny"))
+  go_to(tab, "Mrs. Twopenny")
   wait(3s)
   expect narration(tab).starts_with("She’ll listen") and tab.count(css(".entry")) == 0
   tab.back()
@@ -129,7 +124,7 @@ test "sound is off at first, stays on once it's chosen, and doesn't upset a long
   tab.reload()
   expect tab.is_visible("Turn sound off")
   tab.set_frame_rate(4)
-  tab.type("Type a word", "O {"elegant ".repeat(22)}")
+  tab.type(field, "O {"elegant ".repeat(22)}")
   tab.click("Speak")
   wait(11s)
   expect narration(tab).starts_with("So far, so good.")

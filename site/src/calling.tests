@@ -1,12 +1,13 @@
 import test_tabs { BrowserTab, css, open_tab, role, wait }
 import ./playing {
-  call_by, eighth_win, first_win, make_call, narration, narration_color, open_dare, pick_call,
-  picture, posed, say, spoken, store_notes,
+  call_by, field, make_call, narration, narration_color, open_dare, pick_call, picture, posed, say,
+  slot_key, store_notes,
 }
 import ./rules/crows { Crow }
 import ./rules/dare { Trial }
 import ./rules/notebook { Notes }
 import ./rules/plain_crow { plain_verdict }
+import ./rules/speeches { eighth_win, first_win, speech_of }
 import ./rules/taste { Taste }
 
 with test_tabs
@@ -97,8 +98,8 @@ test "the dare keeps clear of what the fox has tried, even a speech that she's s
   set_time_limit(3m)
   tab = open_tab("/")
   tried = ["O Crow Duchess", first_win, "O dazzling Crow", "your voice is sweeter than honey"]
-  store_notes(tab, 1, Notes { speeches: tried.map(text => spoken(text)) })
-  tab.paste("Type a word", "O Crow Empress ")
+  store_notes(tab, 1, Notes { speeches: tried.map(text => speech_of(text)) })
+  tab.paste(field, "O Crow Empress ")
   tab.click("Speak")
   tab.click("Accept the dare")
   expect tab.count(css(".entry")) == 5
@@ -111,7 +112,7 @@ test "the dare keeps clear of what the fox has tried, even a speech that she's s
 }
 
 // All that the page says and marks, apart from the recital itself.
-fn all_that_shows(tab: BrowserTab) -> (List<Text>, Int) {
+fn all_around_the_call(tab: BrowserTab) -> (List<Text>, Int) {
   text = tab.texts(css(".plaque, #magpie-title, .posed, .picked, .rounds, .secrets, aside"))
   (text, tab.count(css(".hers, .success, .danger, .offended, .pleased, .waiting, .singing")))
 }
@@ -125,12 +126,13 @@ test "a call can be changed until it's confirmed, and nothing tells how it went 
   is_right = each(true, false)
   pick_call(tab, :interrupted(0))
   pick_call(tab, if is_right { right } else { wrong_call(right) })
-  before = all_that_shows(tab)
+  before = all_around_the_call(tab)
   tab.click("Confirm my call")
 
   var heard = List<Text>()
   while picture(tab) == "Miss Pinfeather preens." {
-    expect all_that_shows(tab) == before and narration(tab) == "She closes her eyes and preens…"
+    expect all_around_the_call(tab) == before
+      and narration(tab) == "She closes her eyes and preens…"
     expect tab.count(css("fieldset:disabled")) == 1
     at = tab.count(css(".posed .heard"))
     if at == heard.size { heard += tab.texts(css(".flattery")) }
@@ -169,25 +171,25 @@ test "a tab that's behind the times can't speak, accept or call over another's d
   set_time_limit(3m)
   move = each(StaleMove.all)
   tab = open_dare(1, first_win)
-  accepted = tab.stored(:unsent, "flatter-a-crow")
+  accepted = tab.stored(:unsent, slot_key)
   make_call(tab, :interrupted(0))
-  (newest, second) = (tab.stored(:unsent, "flatter-a-crow"), posed(tab))
+  (newest, second) = (tab.stored(:unsent, slot_key), posed(tab))
   if move == :calling {
-    tab.store(:unsent, "flatter-a-crow", accepted)
+    tab.store(:unsent, slot_key, accepted)
     pick_call(tab, :complete)
   } else {
-    store_notes(tab, 1, Notes { speeches: [spoken(first_win)] })
-    tab.paste("Type a word", "O Crow ")
+    store_notes(tab, 1, Notes { speeches: [speech_of(first_win)] })
+    tab.paste(field, "O Crow ")
   }
 
-  tab.store(:unsent, "flatter-a-crow", newest, is_heard: false)
+  tab.store(:unsent, slot_key, newest, is_heard: false)
   tab.click(match move {
     :speaking => "Speak"
     :accepting => "Accept the dare"
     :calling => "Confirm my call"
   })
 
-  expect tab.stored(:unsent, "flatter-a-crow") == newest and posed(tab) == second
+  expect tab.stored(:unsent, slot_key) == newest and posed(tab) == second
   expect picture(tab) != "Miss Pinfeather preens." and tab.count(css("input:checked")) == 0
 }
 
@@ -227,7 +229,7 @@ test "the whole dare can be played by keyboard on a phone, and the focus is neve
   set_time_limit(3m)
   tab = open_tab("/?crow=8")
   tab.resize(390, 800)
-  store_notes(tab, 8, Notes { speeches: [spoken(eighth_win)] })
+  store_notes(tab, 8, Notes { speeches: [speech_of(eighth_win)] })
   wait(2s)
   tab.press_in("Accept the dare", "enter")
   for _ in 0..7 {
@@ -252,7 +254,7 @@ test "on a short phone, each speech and then the score come into view, and a tap
   set_time_limit(3m)
   tab = open_tab("/?crow=8")
   tab.resize(390, 520)
-  store_notes(tab, 8, Notes { speeches: [spoken(eighth_win)] })
+  store_notes(tab, 8, Notes { speeches: [speech_of(eighth_win)] })
   wait(2s)
   tab.tap("Accept the dare")
   for round in 0..=7 {
@@ -289,10 +291,10 @@ test "a saved dare goes on with its seven, even if two are cut off at the same o
     "your gaze is darker than honey",
     "your plumage is",
     "your voice is sweeter than honey O Crow",
-  ].map(text => spoken(text))
+  ].map(text => speech_of(text))
   trial = Trial { speeches, calls: [:interrupted(2)] }
   tab = open_tab("/?crow=1")
-  store_notes(tab, 1, Notes { speeches: [spoken(first_win)], dare: :accepted(trial) })
+  store_notes(tab, 1, Notes { speeches: [speech_of(first_win)], dare: :accepted(trial) })
   tab.reload()
   for speech in speeches[1..] {
     expect posed(tab) == speech

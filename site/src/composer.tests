@@ -1,12 +1,11 @@
 import test_tabs { BrowserTab, css, open_tab, role, wait }
 import ./playing {
-  draft, first_win, make_call, narration, say, spoken, store_notes, win_first_crow,
+  draft, field, make_call, narration, say, see_her_rules, store_notes, win_first_crow,
 }
 import ./rules/notebook { Notes }
+import ./rules/speeches { first_win, speech_of }
 
 with test_tabs
-
-const field = "Type a word"
 
 test "Enter finishes a word that's begun, and otherwise makes the speech" {
   tab = open_tab("/")
@@ -94,7 +93,7 @@ fn highlighted(tab: BrowserTab) -> Text {
   tab.texts(css("[role=option][aria-selected=true]")).join("")
 }
 
-type Finish =
+type WayToFinish =
   | enter
   | space
   | comma
@@ -104,7 +103,7 @@ type Finish =
   | speak
   | speak_by_keyboard
 
-fn finish_word(tab: BrowserTab, finish: Finish) {
+fn finish_word(tab: BrowserTab, finish: WayToFinish) {
   match finish {
     :enter => tab.press("enter")
     :space => tab.press("space")
@@ -120,14 +119,14 @@ fn finish_word(tab: BrowserTab, finish: Finish) {
 test "whatever finishes a typed word takes the suggestion that's highlighted" {
   set_time_limit(4m)
   (finish, then) = each(
-    (Finish.enter, ""),
-    (Finish.space, ""),
-    (Finish.comma, ""),
-    (Finish.exclamation, ""),
-    (Finish.pasted_words, " dazzling"),
-    (Finish.another_tile, " your"),
-    (Finish.speak, ""),
-    (Finish.speak_by_keyboard, ""),
+    (WayToFinish.enter, ""),
+    (WayToFinish.space, ""),
+    (WayToFinish.comma, ""),
+    (WayToFinish.exclamation, ""),
+    (WayToFinish.pasted_words, " dazzling"),
+    (WayToFinish.another_tile, " your"),
+    (WayToFinish.speak, ""),
+    (WayToFinish.speak_by_keyboard, ""),
   )
 
   tab = open_tab("/")
@@ -236,14 +235,14 @@ type Interlude = nothing | win_elsewhere | finished_dare | surrender | fresh_sta
 
 fn go_through(tab: BrowserTab, interlude: Interlude) {
   if interlude == :nothing { return }
-  store_notes(tab, 1, Notes { speeches: [spoken(first_win)] })
+  store_notes(tab, 1, Notes { speeches: [speech_of(first_win)] })
   match interlude {
     :nothing | :win_elsewhere => {}
     :finished_dare => {
       tab.click("Accept the dare")
       for _ in 0..7 { make_call(tab, :complete) }
     }
-    :surrender => for control in ["See her rules", "Give up the dare"] { tab.click(control) }
+    :surrender => see_her_rules(tab)
     :fresh_start_elsewhere => store_notes(tab, 1, Notes {})
   }
 }

@@ -1,14 +1,10 @@
 // Changing text that's waiting in the field.
 import random { Rng }
 import test_tabs { BrowserTab, css, open_tab, role }
-import ./playing { draft, narration }
+import ./playing { draft, draft_and_field, field, narration }
 import ./rules/crows { Crow }
 
 with test_tabs
-
-const field = "Type a word"
-
-fn desk(tab: BrowserTab) -> (Text, Text) { (draft(tab), tab.value(field)) }
 
 // Selects `size` characters of the field, after the first `from`.
 fn select(tab: BrowserTab, from: Int, size: Int) {
@@ -29,7 +25,7 @@ test "a typo can be typed over, and the text waits for Speak" {
   for letter in "darker".chars {
     tab.press("{letter}")
     typed.push_char(letter)
-    expect desk(tab) == ("your voice is", "{typed} than honey ")
+    expect draft_and_field(tab) == ("your voice is", "{typed} than honey ")
   }
 
   tab.click("Speak")
@@ -46,13 +42,13 @@ test "a second mumble can be deleted or typed over, and the text waits for a spa
   select(tab, from, size)
   if not key.is_empty() {
     for _ in 0..6 { tab.press(key) }
-    expect desk(tab) == ("your mumble is", " than honey ")
+    expect draft_and_field(tab) == ("your mumble is", " than honey ")
   }
 
   press_each(tab, "darker")
-  expect desk(tab) == ("your mumble is", "darker than honey ")
+  expect draft_and_field(tab) == ("your mumble is", "darker than honey ")
   tab.press("space")
-  expect desk(tab) == ("your mumble is darker than honey", "")
+  expect draft_and_field(tab) == ("your mumble is darker than honey", "")
 }
 
 test "typing or pasting straight on finishes each word" {
@@ -63,7 +59,7 @@ test "typing or pasting straight on finishes each word" {
     tab.paste(field, "y v i sw t h ")
   }
 
-  expect desk(tab) == ("your voice is sweeter than honey", "")
+  expect draft_and_field(tab) == ("your voice is sweeter than honey", "")
 }
 
 test "spaces that a correction leaves behind don't stop a speech" {
@@ -71,9 +67,9 @@ test "spaces that a correction leaves behind don't stop a speech" {
   tab.paste(field, "O Crow x ")
   select(tab, 0, 1)
   tab.press("delete")
-  expect desk(tab) == ("O Crow", " ")
+  expect draft_and_field(tab) == ("O Crow", " ")
   tab.press("enter")
-  expect desk(tab) == ("O Crow", "") and tab.is_visible("Skip")
+  expect draft_and_field(tab) == ("O Crow", "") and tab.is_visible("Skip")
 }
 
 test "a word that has spaces around it has suggestions, and a tile finishes it" {
@@ -88,7 +84,7 @@ test "a word that has spaces around it has suggestions, and a tile finishes it" 
     tab.press_in(css(".tray .tile", text: "Duchess"), "enter")
   }
 
-  expect desk(tab) == ("O Duchess", "")
+  expect draft_and_field(tab) == ("O Duchess", "")
 }
 
 test "a tile finishes a word that's begun after waiting text, and otherwise comes after it all" {
@@ -98,7 +94,7 @@ test "a tile finishes a word that's begun after waiting text, and otherwise come
   select(tab, 4, 0)
   tab.press("e")
   tab.click(tile)
-  expect desk(tab) == ("your voice is darker than {ending}", "")
+  expect draft_and_field(tab) == ("your voice is darker than {ending}", "")
 }
 
 test "once one typo is corrected, the page points out the next, until there's none" {
@@ -110,16 +106,16 @@ test "once one typo is corrected, the page points out the next, until there's no
   select(tab, 9, 0)
   tab.press("a")
   expect narration(tab).starts_with("She’ll listen") and not tab.is_visible("No matches")
-  expect desk(tab) == ("your voice is", "darker than honey ")
+  expect draft_and_field(tab) == ("your voice is", "darker than honey ")
 }
 
 type Change = typing | pasting | backspace | delete
-type Finish = space | mark | speak | tile
+type WayToTake = space | mark | speak | tile
 
 const scraps: List<Text> = ["d", "er", "gaze", "mu", "#"]
 
 // Makes a random edit in the tab, and returns what a plain field would then hold.
-fn make_edit(tab: BrowserTab, text: Str, edit rng: Rng) -> Text {
+fn edit_at_random(tab: BrowserTab, text: Str, edit rng: Rng) -> Text {
   var from = rng.below(text.size + 1)
   var to = min(from + rng.below(4), text.size), letters = ""
   select(tab, from, to - from)
@@ -159,7 +155,7 @@ fn plain_tiles(words: [Str]) -> List<Text> {
 
 test "letters are edited as in a plain field, and then each word is taken once" {
   set_time_limit(4m)
-  (finish, round) = (each(Finish.all), each(0..5))
+  (finish, round) = (each(WayToTake.all), each(0..5))
   var rng = random.stream(round, Int(finish)), text = "mu is th x ho "
   tab = open_tab("/")
   tab.set_frame_rate(4)
@@ -173,8 +169,8 @@ test "letters are edited as in a plain field, and then each word is taken once" 
   }
 
   for _ in 0..3 {
-    text = make_edit(tab, text, edit rng)
-    expect desk(tab) == ("mumble", text)
+    text = edit_at_random(tab, text, edit rng)
+    expect draft_and_field(tab) == ("mumble", text)
   }
 
   tab.press("end")

@@ -1,5 +1,6 @@
 import test_tabs { BrowserTab, css, open_tab, wait }
-import ./playing { eighth_win, first_win, say, win_first_crow }
+import ./playing { say, win_first_crow }
+import ./rules/speeches { eighth_win, first_win }
 
 // Whether an arch starts over one word and comes down over the other.
 fn has_arch(tab: BrowserTab, opener: Str, closer: Str) -> Bool {
@@ -23,8 +24,7 @@ fn words_over(tab: BrowserTab, label: Str) -> Text {
 test "the winning speech is drawn with each boast arching to its title" with test_tabs {
   tab = open_tab("/")
   win_first_crow(tab)
-  expect tab.texts(css(".diagram .word")).join(" ")
-    == "O elegant peerless Crow Duchess Empress your gaze is darker than midnight"
+  expect tab.texts(css(".diagram .word")).join(" ") == first_win
   expect tab.count(css(".arch")) == 3
   expect has_arch(tab, "elegant", "Empress") and has_arch(tab, "peerless", "Duchess")
   expect has_arch(tab, "darker", "midnight")

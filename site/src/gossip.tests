@@ -1,6 +1,7 @@
 import test_tabs { css, open_tab }
-import ./playing { first_win, picture, say, spoken, store_notes }
+import ./playing { picture, say, store_notes, win_first_crow }
 import ./rules/notebook { Notes }
+import ./rules/speeches { first_win, speech_of }
 
 with test_tabs
 
@@ -33,7 +34,7 @@ test "no hint can be bought in the middle of a speech" {
 
 test "a tab that hasn't heard of the win can't buy a hint that would cost it wedges" {
   tab = open_tab("/")
-  store_notes(tab, 1, Notes { speeches: [spoken(first_win)] }, is_heard: false)
+  store_notes(tab, 1, Notes { speeches: [speech_of(first_win)] }, is_heard: false)
   tab.click("Ask for a hint")
   expect tab.name_of(css(".wedges")) == "3 of 3 wedges" and tab.count(css(".told p")) == 0
 }
@@ -41,7 +42,7 @@ test "a tab that hasn't heard of the win can't buy a hint that would cost it wed
 test "after a win, what the wren told can still be read, but she tells no more" {
   tab = open_tab("/")
   tab.click("Ask for a hint")
-  say(tab, first_win)
+  win_first_crow(tab)
   expect tab.texts(css(".told p"))
     == ["Boasts go before “Crow” and titles after, one title for every boast."]
   expect tab.count(css(".gossip button")) == 0

@@ -1,8 +1,10 @@
 import test_tabs { BrowserTab, css, open_tab, wait }
 import ./playing {
-  call_by, eighth_win, first_win, narration, pick_call, picture, posed, say, win_first_crow,
+  call_by, narration, pick_call, picture, posed, say, see_her_rules, slot_key, start_over,
+  win_first_crow,
 }
 import ./rules/plain_crow { plain_verdict }
+import ./rules/speeches { eighth_win, first_win }
 
 with test_tabs
 
@@ -37,14 +39,14 @@ test "an older save gets the offer, which is given up by asking for her rules an
     + `"your","gaze","be","darker","than","midnight"]`
   tab = open_tab("/?crow=1")
   saved = `{"notes":[[1,{"speeches":[["o","crow","duchess"],` + winning + `],"hints":0}]]}`
-  tab.store(each(:unsent, :local), "flatter-a-crow", saved)
+  tab.store(each(:unsent, :local), slot_key, saved)
   tab.reload()
   expect tab.texts(css(".entry .words")) == [first_win, "O Crow Duchess"]
   expect tab.name_of(css(".wedges")) == "3 of 3 wedges" and has_offer(tab)
 
   for control in ["See her rules", "Cancel"] { tab.click(control) }
   expect has_offer(tab) and not shows_rules(tab)
-  for control in ["See her rules", "Give up the dare"] { tab.click(control) }
+  see_her_rules(tab)
   for _ in 0..2 {
     expect shows_rules(tab) and tab.texts(css(".quirk")) == [first_quirk] and not has_offer(tab)
     tab.reload()
@@ -61,7 +63,7 @@ test "a question that's left open can't give up the dare of a later game" {
   (tab, other) = (open_tab("/"), open_tab("/"))
   win_first_crow(tab)
   tab.click("See her rules")
-  for control in ["Start this crow over", "Give it back"] { other.click(control) }
+  start_over(other)
   win_first_crow(other)
   expect not tab.is_visible("Give up the dare") and has_offer(tab)
 }
@@ -91,7 +93,8 @@ test "seven right calls earn the feather, but not until she has answered the las
     tab.reload()
   }
 
-  for control in ["Start this crow over", "Give it back", "Crows"] { tab.click(control) }
+  start_over(tab)
+  tab.click("Crows")
   expect tab.count(css(".feather")) == 0
 }
 
@@ -107,7 +110,7 @@ test "there's no feather for a fox who asked the wren, and starting over brings 
   call_by(tab, Crow.numbered(1).taste, 7)
   expect tab.texts(css(".score")) == ["7 of 7"] and tab.count(css(".feather")) == 0
 
-  for control in ["Start this crow over", "Give it back"] { tab.click(control) }
+  start_over(tab)
   expect picture(tab) == "Miss Pinfeather holds her cheese and eyes the fox."
   win_first_crow(tab)
   expect tab.has_text(css(".offer"), "to win a feather") and tab.count(css(".rounds")) == 0

@@ -1,10 +1,9 @@
 // The ticket's cases for the mumble, and the ways in which a fox might try for a second.
 import test_tabs { BrowserTab, css, open_tab, role }
-import ./playing { draft, make_call, narration, pick, posed, say }
+import ./playing { draft, field, make_call, narration, pick, posed, say }
 
 with test_tabs
 
-const field = "Type a word"
 const only_one = "A speech can have only one mumble."
 
 fn notebook(tab: BrowserTab) -> List<Text> { tab.texts(css(".entry :is(.words, small)")) }

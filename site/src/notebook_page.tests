@@ -1,5 +1,6 @@
 import test_tabs { css, open_tab, wait }
-import ./playing { draft, narration, pick, say }
+import ./playing { draft, field, narration, pick, say, slot_key, win_first_crow }
+import ./rules/speeches { first_win }
 
 with test_tabs
 
@@ -71,8 +72,8 @@ test "two tabs write in the same notebook" {
 test "speeches that overlap in two tabs are both kept, and a win in one reaches the other" {
   (one, other) = (open_tab("/"), open_tab("/"))
   opening = "O elegant peerless Crow Duchess Empress your"
-  one.type("Type a word", "{opening} gaze is darker than midnight ")
-  other.type("Type a word", "{opening} voice is darker than honey ")
+  one.type(field, "{opening} gaze is darker than midnight ")
+  other.type(field, "{opening} voice is darker than honey ")
   other.click("Speak")
   one.click("Speak")
   one.click("Skip")
@@ -88,7 +89,7 @@ test "speeches that overlap in two tabs are both kept, and a win in one reaches 
 test "the game starts afresh if what's saved can't be read" {
   tab = open_tab("/")
   say(tab, "O")
-  tab.store(:unsent, "flatter-a-crow", "rubbish")
+  tab.store(:unsent, slot_key, "rubbish")
   tab.reload()
   say(tab, "O Crow")
   expect tab.texts(css(".entry .words")) == ["O Crow"]
@@ -112,12 +113,11 @@ test "a struck-out tile says why" {
 
 test "a winning speech with one word too many is saved as cut off, and not as a win" {
   tab = open_tab("/")
-  winning = "O elegant peerless Crow Duchess Empress your gaze is darker than midnight"
-  say(tab, "{winning} honey and")
+  say(tab, "{first_win} honey and")
   tab.reload()
-  expect tab.texts(css(".entry .words")) == ["{winning} honey"]
+  expect tab.texts(css(".entry .words")) == ["{first_win} honey"]
   expect tab.texts(css(".entry small")) == ["Cut off"] and tab.count(css(".victory")) == 0
-  say(tab, winning)
+  win_first_crow(tab)
   expect tab.count(css(".victory")) == 1
 }
 

@@ -4,8 +4,12 @@ import test_tabs { BrowserTab, css, open_tab, role }
 import ./rules/listening { Verdict }
 import ./rules/notebook { Notes }
 import ./rules/plain_crow { plain_verdict }
+import ./rules/speeches { first_win, speech_of }
 import ./rules/taste { Taste }
 import ./rules/words { Word }
+
+pub const field = "Type a word"
+pub const slot_key = "flatter-a-crow"
 
 pub fn pick(tab: BrowserTab, text: Str) {
   for word in text.words() { tab.click(word) }
@@ -14,12 +18,13 @@ pub fn pick(tab: BrowserTab, text: Str) {
 // Makes this speech in place of the draft, and skips to her answer.
 pub fn say(tab: BrowserTab, text: Str) {
   if not tab.is_disabled("Clear") { tab.click("Clear") }
-  tab.type("Type a word", "{text} ")
+  tab.type(field, "{text} ")
   tab.click("Speak")
   tab.click("Skip")
 }
 
 pub fn draft(tab: BrowserTab) -> Text { tab.texts(css(".speech-line .tile")).join(" ") }
+pub fn draft_and_field(tab: BrowserTab) -> (Text, Text) { (draft(tab), tab.value(field)) }
 pub fn narration(tab: BrowserTab) -> Text { tab.texts(css(".narration")).join("") }
 pub fn picture(tab: BrowserTab) -> Text { tab.name_of(css(".scene")) }
 
@@ -35,32 +40,46 @@ pub fn narration_color(tab: BrowserTab) -> Text {
   }
 }
 
-pub const first_win = "O elegant peerless Crow Duchess Empress your gaze is darker than midnight"
-
 pub fn win_first_crow(tab: BrowserTab) { say(tab, first_win) }
 
-pub fn spoken(text: Str) -> List<Word> { words.parse(text) else panic("a typo") }
+pub fn start_over(tab: BrowserTab) {
+  for control in ["Start this crow over", "Give it back"] { tab.click(control) }
+}
+
+// Turns down the magpie's offer.
+pub fn see_her_rules(tab: BrowserTab) {
+  for control in ["See her rules", "Give up the dare"] { tab.click(control) }
+}
+
+// Goes to a resident by the list of crows.
+pub fn go_to(tab: BrowserTab, name: Str) {
+  tab.click("Crows")
+  tab.click(css(".residents .name", text: name))
+}
 
 // Saves one crow's notes, as another tab would.
 pub fn store_notes(tab: BrowserTab, number: Int, notes: Notes, is_heard: Bool = true) {
   text = "\{\"notes\":[[{number},{json.encode(notes)}]]}"
-  tab.store(:unsent, "flatter-a-crow", text, is_heard: is_heard)
+  tab.store(:unsent, slot_key, text, is_heard: is_heard)
 }
 
-pub const eighth_win = "O elegant Crow Princess truly your voice which kings whom poets covet envy "
-  + "is sweeter than starlight yet darker than honey amen"
+// Saves a speech without making it, which is quicker, most of all if it has thousands of tiles.
+pub fn open_after_speech(number: Int, text: Str) -> BrowserTab {
+  tab = open_tab("/?crow={number}")
+  store_notes(tab, number, Notes { speeches: [speech_of(text)] })
+  tab
+}
 
 // Opens a crow that one speech has won, and accepts the magpie's dare.
 pub fn open_dare(number: Int, winning: Str) -> BrowserTab {
-  tab = open_tab("/?crow={number}")
+  tab = open_after_speech(number, winning)
   tab.set_frame_rate(4)
-  store_notes(tab, number, Notes { speeches: [spoken(winning)] })
   tab.click("Accept the dare")
   tab
 }
 
 // The magpie's speech that's on show.
-pub fn posed(tab: BrowserTab) -> List<Word> { spoken(tab.texts(css(".posed label")).join(" ")) }
+pub fn posed(tab: BrowserTab) -> List<Word> { speech_of(tab.texts(css(".posed label")).join(" ")) }
 
 pub fn pick_call(tab: BrowserTab, call: Verdict) {
   tab.click(match call {

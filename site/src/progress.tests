@@ -1,5 +1,6 @@
 import test_tabs { BrowserTab, TabStorageArea, css, open_blank_tab, open_tab, wait }
-import ./playing { first_win, make_call, open_dare, posed, say, win_first_crow }
+import ./playing { go_to, make_call, open_dare, posed, say, slot_key, start_over, win_first_crow }
+import ./rules/speeches { first_win }
 import ./rules/words { write }
 
 with test_tabs
@@ -51,10 +52,9 @@ test "the first version's notes are carried on, and one that's given back doesn'
     + `"your","gaze","be","darker","than","midnight"]`
   notes = `[1,{"speeches":[` + winning + `],"hints":0}],[2,{"speeches":[["o"]],"hints":1}]`
   tab = open_blank_tab()
-  tab.store(:local, "flatter-a-crow", `{"notes":[` + notes + `]}`)
+  tab.store(:local, slot_key, `{"notes":[` + notes + `]}`)
   tab.visit("/?crow=1")
-  tab.click("Start this crow over")
-  tab.click("Give it back")
+  start_over(tab)
   tab.reload()
   expect tab.count(css(".entry")) == 0
 
@@ -64,7 +64,6 @@ test "the first version's notes are carried on, and one that's given back doesn'
   expect tab.texts(css(".entry .words")) == ["O Crow", "O"] and tab.count(css(".told p")) == 1
 }
 
-const slot_key = "flatter-a-crow"
 const notice = "Your saved games couldn’t be read. Their text has been kept in this browser."
 
 const save_with_unknown_word = `{"notes":[[1,{"speeches":[["o","elegant","peerless","crow",`
@@ -140,7 +139,7 @@ test "no move sets aside a save in silence, even one that was spoiled behind the
   match move {
     :speech => say(tab, "O Crow")
     :hint => tab.click("Ask for a hint")
-    :starting_over => for control in ["Start this crow over", "Give it back"] { tab.click(control) }
+    :starting_over => start_over(tab)
   }
 
   expect tab.stored(:unsent, slot_key) != save_with_unknown_word
@@ -149,8 +148,7 @@ test "no move sets aside a save in silence, even one that was spoiled behind the
 
 test "the notice follows the fox until it's dismissed, and comes back only for another loss" {
   tab = open_with_save(save_with_unknown_word)
-  tab.click("Crows")
-  tab.click(css(".residents .name", text: "Mrs. Twopenny"))
+  go_to(tab, "Mrs. Twopenny")
   expect has_notice(tab)
   tab.click("Dismiss")
   tab.click("Ask for a hint")

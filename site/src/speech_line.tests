@@ -1,5 +1,5 @@
 import test_tabs { BrowserTab, css, open_blank_tab, wait }
-import ./playing { draft }
+import ./playing { draft, field }
 
 with test_tabs
 
@@ -10,7 +10,7 @@ fn open_touch_screen() -> BrowserTab {
   tab = open_blank_tab()
   tab.add_touch_screen()
   tab.visit("/")
-  tab.paste("Type a word", "{speech} ")
+  tab.paste(field, "{speech} ")
   tab
 }
 
@@ -83,7 +83,7 @@ test "a press either lifts a tile or removes it, and what comes next can still r
 
     expect draft(tab) == "your is sweeter than honey"
     tab.click("Clear")
-    tab.paste("Type a word", "{speech} ")
+    tab.paste(field, "{speech} ")
   }
 }
 

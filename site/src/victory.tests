@@ -1,8 +1,9 @@
-import json
-import test_tabs { BrowserTab, css, open_tab, wait }
-import ./playing { draft, first_win, narration, pick, picture, say, win_first_crow }
-import ./rules/notebook { Notes }
-import ./rules/words
+import test_tabs { css, open_tab, wait }
+import ./playing {
+  draft, narration, open_after_speech, pick, picture, say, see_her_rules, start_over,
+  win_first_crow,
+}
+import ./rules/speeches { first_win }
 
 with test_tabs
 
@@ -17,7 +18,7 @@ test "a win within par earns three wedges and lasts, even once the dare is given
   expect tab.name_of(css(".wedges")) == "3 of 3 wedges"
   expect tab.texts(css(".reward"))
     == ["You took 8 speeches and no hints, and par was 8. That earns every wedge."]
-  for control in ["See her rules", "Give up the dare"] { tab.click(control) }
+  see_her_rules(tab)
   expect tab.texts(css(".quirk"))
     == ["Boasts go before “Crow” and titles after, one title for every boast."]
   expect tab.count(css(".plaque .used")) == 3 and tab.count(css(".gossip")) == 0
@@ -57,8 +58,7 @@ test "starting over asks first, and then erases only this crow's notes, in every
   other.click("Start this crow over")
   other.click("Cancel")
   expect other.is_visible("The Cheddar is yours!")
-  other.click("Start this crow over")
-  other.click("Give it back")
+  start_over(other)
   expect other.count(css(".entry")) == 0
   expect picture(tab) == "Miss Pinfeather holds her cheese and eyes the fox."
   tab.visit("/?crow=2")
@@ -70,8 +70,7 @@ test "a yes to an old question doesn't erase the game that has begun since" {
   (tab, other) = (open_tab("/"), open_tab("/"))
   win_first_crow(tab)
   tab.click("Start this crow over")
-  other.click("Start this crow over")
-  other.click("Give it back")
+  start_over(other)
   say(other, "O Crow")
   tab.click("Give it back")
   expect other.texts(css(".entry .words")) == ["O Crow"]
@@ -82,8 +81,7 @@ test "a yes erases nothing that was made after the question was asked" {
   (tab, other) = (open_tab("/"), open_tab("/"))
   win_first_crow(tab)
   tab.click("Start this crow over")
-  other.click("Start this crow over")
-  other.click("Give it back")
+  start_over(other)
 
   moves = each(1..=4)
   other.click("O")
@@ -96,14 +94,6 @@ test "a yes erases nothing that was made after the question was asked" {
   tab.click("Give it back")
   other.reload()
   expect other.texts(game) == before
-}
-
-// Saves a speech without making it, since laying out thousands of tiles would slow the tests.
-fn open_after_speech(number: Int, text: Str) -> BrowserTab {
-  notes = Notes { speeches: [words.parse(text) else panic("a typo")] }
-  tab = open_tab("/?crow={number}")
-  tab.store(:unsent, "flatter-a-crow", "\{\"notes\":[[{number},{json.encode(notes)}]]}")
-  tab
 }
 
 test "a speech with two thousand boasts gets its reward" {
@@ -203,7 +193,7 @@ test "she stops singing a second time if another tab starts her over" {
   set_time_limit(2m)
   (tab, other) = (open_tab("/"), open_tab("/"))
   for _ in 0..2 { win_first_crow(tab) }
-  for control in ["Start this crow over", "Give it back"] { other.click(control) }
+  start_over(other)
   expect picture(tab) == "Miss Pinfeather holds her cheese and eyes the fox."
 }
 

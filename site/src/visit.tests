@@ -1,5 +1,6 @@
 import test_tabs { BrowserTab, css, open_tab, wait }
-import ./playing { draft, first_win, pick, picture, say }
+import ./playing { draft, draft_and_field, field, go_to, pick, picture, say }
+import ./rules/speeches { first_win }
 
 with test_tabs
 
@@ -69,11 +70,11 @@ test "a speech that's being put together outlasts a reload" {
 type Edit = opener | tile | typing | dragging | removal | erasure | clearing
 type Absence = reloading | closing | visiting_another_crow
 
-fn make_edit(tab: BrowserTab, change: Edit) {
+fn edit_draft(tab: BrowserTab, change: Edit) {
   match change {
     :opener => tab.click("“O dazzling Crow”")
     :tile => tab.click("Empress")
-    :typing => tab.type("Type a word", "your vioce is")
+    :typing => tab.type(field, "your vioce is")
     :dragging => tab.drag("Remove word 2, dazzling", "Remove word 1, O")
     :removal => tab.click("Remove word 3, Crow")
     :erasure => tab.click("Erase")
@@ -81,15 +82,13 @@ fn make_edit(tab: BrowserTab, change: Edit) {
   }
 }
 
-fn desk(tab: BrowserTab) -> (Text, Text) { (draft(tab), tab.value("Type a word")) }
-
 test "after any edit, the fox can leave in any way and find his speech as it was" {
   set_time_limit(4m)
   absence = each(Absence.all)
   var tab = open_tab("/?crow=1")
   for change in Edit.all {
-    make_edit(tab, change)
-    left = desk(tab)
+    edit_draft(tab, change)
+    left = draft_and_field(tab)
     match absence {
       :reloading => tab.reload()
       :closing => {
@@ -97,20 +96,19 @@ test "after any edit, the fox can leave in any way and find his speech as it was
         tab = open_tab("/?crow=1")
       }
       :visiting_another_crow => {
-        tab.click("Crows")
-        tab.click(css(".residents .name", text: "Mrs. Twopenny"))
+        go_to(tab, "Mrs. Twopenny")
         pick(tab, "yet")
-        expect desk(tab) == ("yet ".repeat(Int(change) + 1).trim(), "")
+        expect draft_and_field(tab) == ("yet ".repeat(Int(change) + 1).trim(), "")
         tab.back()
       }
     }
 
-    expect desk(tab) == left
+    expect draft_and_field(tab) == left
   }
 }
 
 fn begin_speech(tab: BrowserTab, text: Str) {
-  tab.paste("Type a word", "{text} ")
+  tab.paste(field, "{text} ")
   tab.click("Speak")
 }
 
@@ -131,7 +129,7 @@ test "the list of crows shows her as she was until she answers" {
 }
 
 // All that the page says, and all that it marks, apart from the recital itself.
-fn all_that_shows(tab: BrowserTab) -> (List<Text>, Int) {
+fn all_around_the_speech(tab: BrowserTab) -> (List<Text>, Int) {
   text = tab.texts(css(".masthead, .plaque, .speech-line, .tray, aside, .victory, dialog"))
   marks = tab.count(css(".refused, .wasted, .selected, .missed, .offended, .pleased, .singing"))
   (text, marks)
@@ -142,18 +140,18 @@ test "whatever her answer will be, nothing in the tab changes with it until she 
   text = each(first_win, "O Crow Duchess", "O elegant", "O Crow")
   tab = open_tab("/")
   tab.set_frame_rate(4)
-  tab.paste("Type a word", "{text} ")
+  tab.paste(field, "{text} ")
   tab.click("Crows")
-  before = all_that_shows(tab)
+  before = all_around_the_speech(tab)
   tab.click("Close")
   tab.click("Speak")
   tab.click("Crows")
   for _ in text.words() {
-    expect picture(tab) == "Miss Pinfeather preens." and all_that_shows(tab) == before
+    expect picture(tab) == "Miss Pinfeather preens." and all_around_the_speech(tab) == before
     wait(new_word_time)
   }
 
-  expect all_that_shows(tab) != before
+  expect all_around_the_speech(tab) != before
 }
 
 type Ending = skipping | editing | reloading | leaving | coming_back
@@ -169,8 +167,7 @@ test "a win counts from its first word, and shows as soon as she's no longer lis
     :editing => tab.click("Erase")
     :reloading => tab.reload()
     :leaving | :coming_back => {
-      tab.click("Crows")
-      tab.click(css(".residents .name", text: "Mrs. Twopenny"))
+      go_to(tab, "Mrs. Twopenny")
       if ending == :coming_back { tab.back() }
     }
   }
@@ -184,8 +181,7 @@ test "the end of a speech that was left halfway doesn't give away the next crow'
   tab = open_tab("/?crow=2")
   tab.set_frame_rate(4)
   begin_speech(tab, "O Crow")
-  tab.click("Crows")
-  tab.click(css(".residents .name", text: "Miss Pinfeather"))
+  go_to(tab, "Miss Pinfeather")
   begin_speech(tab, first_win)
   tab.click("Crows")
   wait(3s)

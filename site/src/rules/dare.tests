@@ -1,4 +1,5 @@
 import ./crows { Crow }
+import ./speeches { first_win, speech_of }
 import ./words
 
 // The first crow's answers to these were worked out by hand. The last would win her.
@@ -9,11 +10,11 @@ const answered: List<(Text, Verdict)> = [
   ("your voice is sweeter than honey O Crow", :interrupted(6)),
   ("your voice is sweeter than midnight", :complete),
   ("your gaze is", :unfinished),
-  ("O elegant peerless Crow Duchess Empress your gaze is darker than midnight", :complete),
+  (first_win, :complete),
 ]
 
 fn called(calls: [Verdict]) -> Dare {
-  speeches = answered.map(it => words.parse(it.0) else panic("a typo"))
+  speeches = answered.map(it => speech_of(it.0))
   :accepted(Trial { speeches, calls })
 }
 

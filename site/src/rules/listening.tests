@@ -1,5 +1,5 @@
 import ./grammar { Rule }
-import ./words
+import ./speeches { speech_of }
 
 // "O", then as many titles after "Crow" as there were boasts before it. After that comes nothing,
 // "indeed forever" or "indeed amen", so that two hopes share a word.
@@ -15,7 +15,7 @@ fn verdict(text: Str) -> Verdict {
     Rule { phrase: :vow, body: [:one_of([:indeed]), :one_of([:amen])] },
   ]
 
-  judge(Grammar.of(rules) else panic("a dead end"), words.parse(text) else panic("a typo"))
+  judge(Grammar.of(rules) else panic("a dead end"), speech_of(text))
 }
 
 expect verdict("") == :unfinished

@@ -1,6 +1,6 @@
 import ./crows { Crow }
 import ./score { win_in }
-import ./words
+import ./speeches { speech_of }
 
 fn allows(edit notes: Notes, move: Move) -> Bool {
   crow = Crow.numbered(1)
@@ -20,7 +20,7 @@ test "there's no dare before the win, and no hint after it" {
 test "a speech with two mumbles is refused, even one that would win" {
   var notes = Notes {}
   twice = "mumble elegant peerless mumble Duchess Empress your gaze is darker than midnight"
-  speech = words.parse(twice) else panic("a typo")
+  speech = speech_of(twice)
   expect not allows(edit notes, :speech(speech)) and notes == Notes {}
   expect allows(edit notes, :speech([Word.o] + speech[1..]))
 }

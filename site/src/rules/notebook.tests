@@ -1,12 +1,10 @@
 import ./crows { Crow }
-import ./words
-
-fn said(text: Str) -> List<Word> { words.parse(text) else panic("a typo") }
+import ./speeches { speech_of }
 
 // The first crow wants one title for every boast.
 fn after_trying(texts: [Str]) -> Notebook {
   var notes = Notes {}
-  for text in texts { notes.record(said(text)) }
+  for text in texts { notes.record(speech_of(text)) }
   Notebook(Crow.numbered(1).puzzle(), notes)
 }
 
@@ -17,10 +15,11 @@ test "a repeated speech is noted once" {
 
 test "a precedent covers what has been tried, and no more" {
   notebook = after_trying(["O Crow your voice", "O Crow Duchess", "O elegant"])
-  expect notebook.precedent(said("O Crow your voice is")) == Precedent { heard: 4 }
-  expect notebook.precedent(said("O Crow Duchess your")) == Precedent { heard: 2, is_refused: true }
-  expect notebook.precedent(said("O Crow Empress")) == Precedent { heard: 2 }
-  expect notebook.precedent(said("your voice")) == Precedent {}
+  expect notebook.precedent(speech_of("O Crow your voice is")) == Precedent { heard: 4 }
+  expect notebook.precedent(speech_of("O Crow Duchess your"))
+    == Precedent { heard: 2, is_refused: true }
+  expect notebook.precedent(speech_of("O Crow Empress")) == Precedent { heard: 2 }
+  expect notebook.precedent(speech_of("your voice")) == Precedent {}
 }
 
 test "each word is marked by where it falls" {
@@ -32,6 +31,6 @@ test "each word is marked by where it falls" {
 test "a word is only ruled out after the opening that it was refused for" {
   notebook =
     after_trying(["O Crow Duchess", "O elegant your", "O Crow honey is", "O Crow your", "O O"])
-  expect notebook.refused_after(said("O Crow")) == [:duchess, :honey]
+  expect notebook.refused_after(speech_of("O Crow")) == [:duchess, :honey]
   expect notebook.refused_after([]) == []
 }

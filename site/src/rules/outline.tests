@@ -1,11 +1,11 @@
 import random
 import ./deriving { derive }
 import ./listening { judge }
+import ./speeches { speech_of }
 import ./taste { Taste }
-import ./words
 
 fn ties(taste: Taste, text: Str) -> List<(Int, Int)> {
-  speech = words.parse(text) else panic("a typo")
+  speech = speech_of(text)
   outline = outline_of(taste.grammar(), speech) else panic("not accepted")
   outline.ties.map(tie => (tie.opener, tie.closer)).sorted()
 }

@@ -3,6 +3,7 @@ import ./every_taste { all_tastes }
 import ./notebook { Notes }
 import ./plain_crow { plain_verdict }
 import ./puzzle { Puzzle }
+import ./speeches { speech_of }
 import ./taste { Comparisons, Pairing }
 import ./words { Kind, write }
 
@@ -170,7 +171,7 @@ test "the check turns down speeches that leave another mixture standing" {
   taste = Crow.numbered(1).taste
   texts = ["O", "O Crow", "O elegant", "O dazzling", "O peerless", "your", "O Crow Duchess"]
   proposals = texts.map(text => {
-    speech = words.parse(text) else panic("a typo")
+    speech = speech_of(text)
     Proposal { speech, answer: plain_verdict(taste, speech), listener: Taste {} }
   })
 

@@ -1,13 +1,11 @@
 import ./crows { Crow, CrowNumber }
+import ./speeches { speech_of }
 import ./taste { Taste }
-import ./words
 
 fn draw(taste: Taste, kinds: [Kind; 3], seed: Int) -> Puzzle? {
   var rng = random.new(seed)
   Puzzle.draw(taste.grammar(), kinds, edit rng)
 }
-
-fn said(text: Str) -> List<Word> { words.parse(text) else panic("a typo") }
 
 test "the required words are of the kinds asked for, and the tiles can spell the solution" (
   taste: Taste,
@@ -27,15 +25,15 @@ test "there's no puzzle if her grammar has no word of a kind" {
 test "a speech wins only if it's whole and has all three words" {
   puzzle =
     draw(Taste { titles: :one_each(:free) }, [:boast, :boast, :boast], 1) else panic("no puzzle")
-  expect puzzle.hear(said("O dazzling elegant peerless Crow Duchess Duchess Duchess")) == :won
-  expect puzzle.hear(said("O dazzling elegant peerless Crow Duchess Duchess")) == :unfinished
-  expect puzzle.hear(said("O dazzling elegant peerless Duchess")) == :interrupted(4)
-  expect puzzle.hear(said("O dazzling peerless Crow Duchess Duchess")) == :lacking
-  expect puzzle.missing_from(said("O dazzling peerless Crow")) == [:elegant]
+  expect puzzle.hear(speech_of("O dazzling elegant peerless Crow Duchess Duchess Duchess")) == :won
+  expect puzzle.hear(speech_of("O dazzling elegant peerless Crow Duchess Duchess")) == :unfinished
+  expect puzzle.hear(speech_of("O dazzling elegant peerless Duchess")) == :interrupted(4)
+  expect puzzle.hear(speech_of("O dazzling peerless Crow Duchess Duchess")) == :lacking
+  expect puzzle.missing_from(speech_of("O dazzling peerless Crow")) == [:elegant]
 
   boasts = "dazzling elegant peerless ".repeat(100)
-  expect puzzle.hear(said("O {boasts} Crow {"Empress ".repeat(300)}")) == :won
-  expect puzzle.hear(said("O {boasts} Crow {"Empress ".repeat(301)}")) == :interrupted(602)
+  expect puzzle.hear(speech_of("O {boasts} Crow {"Empress ".repeat(300)}")) == :won
+  expect puzzle.hear(speech_of("O {boasts} Crow {"Empress ".repeat(301)}")) == :interrupted(602)
 }
 
 test "a mumble can be any word of a winning speech but a required one" (number: CrowNumber) {
@@ -53,8 +51,8 @@ test "a mumble can be any word of a winning speech but a required one" (number: 
 test "the fox gets no tile that she has no use for" {
   puzzle = draw(Taste {}, [:boast, :title, :treasure], 1) else panic("no puzzle")
   expect puzzle.tiles()
-    == said("O Crow dazzling elegant peerless Duchess Empress Princess your is than and")
-      + said("voice plumage gaze sweeter darker brighter honey midnight starlight")
+    == speech_of("O Crow dazzling elegant peerless Duchess Empress Princess your is than and")
+      + speech_of("voice plumage gaze sweeter darker brighter honey midnight starlight")
 }
 
 // A crow's habits without her pairings, which don't change how long or how deep her speeches run.

@@ -3,13 +3,14 @@ import ./deriving { derive }
 import ./every_taste { tastes_with }
 import ./listening { judge }
 import ./plain_crow { plain_verdict }
+import ./speeches { speech_of }
 import ./words
 
 // Checks a speech that's marked with how she takes it. It has a "*" before the word that she
 // interrupts, or ends in "…" if she waits for more, and is otherwise complete. The plain crow has
 // to take it the same way.
 fn hears(taste: Taste, marked: Str) -> Bool {
-  speech = words.parse(marked.replace("*", "").replace("…", "")) else panic("a typo")
+  speech = speech_of(marked.replace("*", "").replace("…", ""))
   verdict = judge(taste.grammar(), speech)
   if verdict != plain_verdict(taste, speech) { return false }
   if marked.words().list().find_where(word => word.starts_with("*")) is some(at) {
