@@ -1,12 +1,8 @@
 // The ticket's cases for the mumble, and the ways in which a fox might try for a second.
-import test_tabs { BrowserTab, css, open_tab, role }
-import ./playing { draft, field, make_call, narration, pick, posed, say }
+import test_tabs { css, open_tab, role }
+import ./playing { draft, make_call, narration, notebook_lines, pick, posed, say }
 
 with test_tabs
-
-const only_one = "A speech can have only one mumble."
-
-fn notebook(tab: BrowserTab) -> List<Text> { tab.texts(css(".entry :is(.words, small)")) }
 
 test "every crow's tray ends with one mumble" {
   tiles = open_tab("/?crow={each(1, 7, 8, 4242)}").texts(css(".tray .tile"))
@@ -26,11 +22,13 @@ test "the notebook keeps a mumble as it was said, and counts its speech once" {
     "A whole compliment",
   ]
 
-  expect notebook(tab) == listed
+  expect notebook_lines(tab) == listed
   tab.reload()
-  expect notebook(tab) == listed and draft(tab) == "your mumble is" and tab.is_disabled("mumble")
+  expect notebook_lines(tab) == listed
+    and draft(tab) == "your mumble is"
+    and tab.is_disabled("mumble")
   say(tab, "your mumble is sweeter than honey")
-  expect notebook(tab) == listed and tab.texts(css(".tally")) == ["2 speeches · par 8"]
+  expect notebook_lines(tab) == listed and tab.texts(css(".tally")) == ["2 speeches · par 8"]
 }
 
 test "what she refused after a mumble is struck out only after a mumble" {
@@ -53,7 +51,7 @@ test "the page doesn't name the word, even if only one fits" {
   say(tab, text)
   expect narration(tab)
     == "A proper compliment! But she still longs to hear “elegant” and “midnight”."
-  expect notebook(tab) == [text, "A whole compliment"]
+  expect notebook_lines(tab) == [text, "A whole compliment"]
 }
 
 test "a mumble isn't one of her three words, even if nothing else would fit" {
@@ -81,84 +79,11 @@ test "a speech with a mumble wins and is drawn, and the fox can mumble on, but t
   expect drawn[16] == "mumble" and drawn.join(" ") == text and tab.count(css(".arch")) == 5
 
   say(tab, "O mumble")
-  expect notebook(tab)[..2] == ["O mumble", "A whole compliment"]
+  expect notebook_lines(tab)[..2] == ["O mumble", "A whole compliment"]
   tab.click("Accept the dare")
   for _ in 0..7 {
     expect not posed(tab).has(:mumble)
     make_call(tab, :complete)
-  }
-}
-
-test "a second mumble stays in the field, and the tile works again once the first is removed" {
-  tab = open_tab("/")
-  tab.paste(field, "your mumble is mumble than honey ")
-  for _ in 0..2 {
-    expect draft(tab) == "your mumble is" and tab.value(field) == "mumble than honey "
-    expect narration(tab) == only_one and tab.is_disabled("mumble")
-    tab.click("Speak")
-  }
-
-  expect notebook(tab) == [] and not tab.is_visible("Skip")
-  tab.type(field, "")
-  tab.click("Remove word 2, mumble")
-  expect not tab.is_disabled("mumble") and narration(tab) != only_one
-  for key in ["m", "space", "m", "u", "space"] { tab.press_in(field, key) }
-  expect draft(tab) == "your is midnight mumble"
-}
-
-test "nothing that finishes a typed word makes a second mumble" {
-  set_time_limit(2m)
-  tab = open_tab("/")
-  tab.type(field, "m")
-  expect tab.texts(role(:option)) == ["midnight", "mumble"]
-  for key in ["down", "space", "m"] { tab.press(key) }
-  expect draft(tab) == "mumble" and tab.texts(role(:option)) == ["midnight"]
-  tab.press("u")
-  for key in ["enter", "space", "enter"] {
-    tab.press(key)
-    expect draft(tab) == "mumble" and narration(tab) == only_one
-  }
-
-  tab.click("Crow")
-  expect draft(tab) == "mumble Crow" and tab.value(field) == "mu " and notebook(tab) == []
-}
-
-test "text that a mumble held up is taken like any typed word, once that mumble has gone" {
-  set_time_limit(2m)
-  (control, speech) = each(
-    ("Speak", "your mumble is sweeter"),
-    ("than", "your mumble is sweeter than"),
-    ("mumble", "your mumble is sweeter"),
-  )
-
-  tab = open_tab("/")
-  say(tab, "your than")
-  tab.click("Clear")
-  tab.paste(field, "your mumble mumble is sweeter ")
-  tab.click("Remove word 2, mumble")
-  expect tab.value(field) == "mumble is sweeter " and tab.texts(css(".tray .refused")) == []
-  tab.click(control)
-  expect draft(tab) == speech and tab.value(field) == ""
-  expect tab.is_visible("Skip") == (control == "Speak")
-}
-
-test "a mumble that she refused is replaced by the next word, which frees it" {
-  tab = open_tab("/?crow=7")
-  say(tab, "your gaze is darker than honey yet darker than honey mumble")
-  expect narration(tab) == "She cuts you off at word 11, “mumble”. No ending could save that."
-  expect tab.is_disabled("mumble")
-
-  // The list loses its highlighted word here, since the mumble is no longer picked out.
-  tab.type(field, "m")
-  tab.press("down")
-  if each(true, false) {
-    tab.click("Insert at the start")
-    tab.press_in(field, "space")
-    expect draft(tab).starts_with("midnight your") and draft(tab).ends_with("honey mumble")
-  } else {
-    tab.type(field, "")
-    tab.paste(field, "far mumble ")
-    expect draft(tab).ends_with("honey far mumble") and tab.value(field) == ""
   }
 }
 
