@@ -1,5 +1,8 @@
 import test_tabs { BrowserTab, css, open_tab, role, wait }
-import ./playing { call_by, field, make_call, narration, narration_color, open_dare, pick_call, picture, posed, say, slot_key, store_notes }
+import ./playing {
+  call_by, field, make_call, narration, narration_color, open_dare, pick_call, picture, posed, say,
+  slot_key, store_notes,
+}
 import ./rules/crows { Crow }
 import ./rules/dare { Trial }
 import ./rules/notebook { Notes }

@@ -1,5 +1,6 @@
+// What she makes of a speech, from its first tile to her answer.
 import test_tabs { css, open_tab, wait }
-import ./playing { draft, narration, pick, picture, say, win_first_crow }
+import ./playing { make_call, narration, notebook_lines, pick, picture, posed, say, win_first_crow }
 
 with test_tabs
 
@@ -15,32 +16,76 @@ test "she tells an unfinished speech, a whole one and a winning one apart" {
   expect narration(tab) == "Overcome, she opens her beak to sing, and down comes the cheese."
 }
 
-test "the next tile replaces the word that she interrupted" {
-  tab = open_tab("/")
-  say(tab, "O Crow Duchess voice")
-  expect narration(tab) == "She cuts you off at word 3, “Duchess”. No ending could save that."
-  expect tab.texts(css(".selected")) == ["Duchess"]
-  pick(tab, "your")
-  expect draft(tab) == "O Crow your voice"
+test "each resident falls for a speech that was worked out by hand" {
+  set_time_limit(3m)
+  (number, speech) = each(
+    (
+      2,
+      "your gaze is sweeter than honey yet darker than midnight and brighter than starlight yet sweeter than honey",
+    ),
+    (3, "O elegant dazzling Crow Duchess Empress your plumage is darker than midnight"),
+    (
+      4,
+      "O elegant peerless Crow Duchess truly surely your voice is sweeter than honey forever indeed",
+    ),
+    (5, "your gaze is darker and brighter than starlight and midnight O Crow Empress"),
+    (6, "O elegant Crow your voice which larks whom kings praise envy is darker than honey"),
+    (
+      7,
+      "O peerless elegant Crow Duchess Empress Princess Duchess your voice is far sweeter than honey yet far far darker than midnight",
+    ),
+    (
+      8,
+      "O elegant Crow Princess truly your voice which poets whom kings envy covet is sweeter than starlight yet darker than honey amen",
+    ),
+  )
+
+  tab = open_tab("/?crow={number}")
+  say(tab, speech)
+  expect tab.name_of(css(".victory .wedges")) == "3 of 3 wedges"
+  expect tab.attribute("Next crow", "href") == "?crow={number % 8 + 1}"
 }
 
-test "a draft can be edited in the middle" {
-  tab = open_tab("/")
-  pick(tab, "O Crow honey Duchess")
-  tab.click("Insert after word 1")
-  pick(tab, "elegant peerless")
-  tab.click("Erase")
-  tab.click("Remove word 4, honey")
-  expect draft(tab) == "O elegant Crow Duchess"
-  tab.click("Clear")
-  expect draft(tab) == "" and tab.is_disabled("Erase")
+test "the page doesn't name the word, even if only one fits" {
+  text = "O dazzling Crow mumble your voice is sweeter than honey"
+  tab = open_tab("/?crow=3")
+  say(tab, text)
+  expect narration(tab)
+    == "A proper compliment! But she still longs to hear “elegant” and “midnight”."
+  expect notebook_lines(tab) == [text, "A whole compliment"]
 }
 
-test "dragging a tile moves it, and doesn't remove it" {
-  tab = open_tab("/")
-  pick(tab, "Crow elegant O")
-  tab.drag("Remove word 3, O", "Remove word 1, Crow")
-  expect draft(tab) == "O Crow elegant"
+test "a mumble isn't one of her three words, even if nothing else would fit" {
+  (number, text) = each(
+    (1, "O elegant peerless Crow Duchess Empress your gaze is darker than mumble"),
+    (3, "O elegant dazzling Crow Duchess Empress your gaze is darker than mumble"),
+  )
+
+  tab = open_tab("/?crow={number}")
+  say(tab, text)
+  expect narration(tab) == "A proper compliment! But she still longs to hear “midnight”."
+  expect tab.texts(css(".plaque .tile:not(.used)")) == ["midnight"]
+  expect tab.count(css(".prize.held")) == 1 and tab.count(css(".victory")) == 0
+}
+
+test "a speech with a mumble wins and is drawn, and the fox can mumble on, but the magpie doesn't" {
+  set_time_limit(3m)
+  text = "O elegant Crow Princess truly your voice which kings whom poets covet envy "
+    + "is sweeter than mumble yet darker than honey amen"
+  tab = open_tab("/?crow=8")
+  tab.set_frame_rate(4)
+  say(tab, text)
+  expect tab.name_of(css(".victory .wedges")) == "3 of 3 wedges"
+  drawn = tab.texts(css(".diagram .word"))
+  expect drawn[16] == "mumble" and drawn.join(" ") == text and tab.count(css(".arch")) == 5
+
+  say(tab, "O mumble")
+  expect notebook_lines(tab)[..2] == ["O mumble", "A whole compliment"]
+  tab.click("Accept the dare")
+  for _ in 0..7 {
+    expect not posed(tab).has(:mumble)
+    make_call(tab, :complete)
+  }
 }
 
 test "the picture shows how she took the speech, until the draft is changed" {
@@ -53,16 +98,6 @@ test "the picture shows how she took the speech, until the draft is changed" {
   expect picture(tab) == "Miss Pinfeather is pleased, but keeps her beak shut."
   pick(tab, "your")
   expect picture(tab) == "Miss Pinfeather holds her cheese and eyes the fox."
-}
-
-test "the required words are shown, marked in the tray, and ticked while they're in the draft" {
-  tab = open_tab("/")
-  expect tab.texts(css(".plaque .tile")) == ["peerless", "elegant", "midnight"]
-  expect tab.texts(css(".tray .required")) == ["elegant", "peerless", "midnight"]
-  pick(tab, "O elegant dazzling midnight")
-  expect tab.texts(css(".plaque .used")) == ["elegant", "midnight"]
-  tab.click("Erase")
-  expect tab.texts(css(".plaque .used")) == ["elegant"]
 }
 
 test "on a small phone, nothing spills sideways, and the page scrolls to what has just changed" {

@@ -1,5 +1,8 @@
 import test_tabs { BrowserTab, css, open_tab, wait }
-import ./playing { call_by, narration, pick_call, picture, posed, say, see_her_rules, slot_key, start_over, win_first_crow }
+import ./playing {
+  call_by, narration, pick_call, picture, posed, say, see_her_rules, slot_key, start_over,
+  win_first_crow,
+}
 import ./rules/plain_crow { plain_verdict }
 import ./rules/speeches { eighth_win, first_win }
 

@@ -1,5 +1,7 @@
 import test_tabs { BrowserTab, TabStorageArea, css, open_blank_tab, open_tab, wait }
-import ./playing { go_to, make_call, open_dare, posed, say, slot_key, start_over, win_first_crow }
+import ./playing {
+  crow_name, field, go_to, make_call, open_dare, posed, say, slot_key, start_over, win_first_crow,
+}
 import ./rules/speeches { first_win }
 import ./rules/words { write }
 
@@ -62,6 +64,56 @@ test "the first version's notes are carried on, and one that's given back doesn'
   say(tab, "O Crow")
   kill_and_reopen(tab)
   expect tab.texts(css(".entry .words")) == ["O Crow", "O"] and tab.count(css(".told p")) == 1
+}
+
+// The other pins run as native code, so this one holds the page's JavaScript to the same crow.
+test "a wild crow's game that the first version saved gets the same answers" {
+  winning = `"o","dazzling","crow","empress","truly","your","gaze","which","larks","whom","kings",`
+    + `"praise","covet","be","sweeter","than","midnight","yet","darker","than","starlight","forever"`
+  speeches = `["o","dazzling","crow","duchess"],["o","crow"],["truly"],[` + winning + "]"
+  tab = open_tab("/")
+  tab.store(:local, slot_key, `{"notes":[[4242,{"speeches":[` + speeches + `],"hints":1}]]}`)
+  tab.visit("/?crow=4242")
+  expect crow_name(tab) == "Baroness Sootbeak"
+  expect tab.texts(css(".plaque .tile")) == ["dazzling", "larks", "kings"]
+  expect tab.texts(css(".entry small"))
+    == ["She dropped the cheese", "She waited for more", "A whole compliment", "Cut off"]
+  expect tab.texts(css(".reward"))
+    == ["You took 4 speeches, and the wren takes two wedges for her gossip."]
+}
+
+test "two tabs write in the same notebook" {
+  (one, other) = (open_tab("/"), open_tab("/"))
+  say(one, "O")
+  say(other, "your")
+  say(one, "O Crow")
+  expect other.texts(css(".entry .words")) == ["O Crow", "your", "O"]
+}
+
+test "speeches that overlap in two tabs are both kept, and a win in one reaches the other" {
+  (one, other) = (open_tab("/"), open_tab("/"))
+  opening = "O elegant peerless Crow Duchess Empress your"
+  one.type(field, "{opening} gaze is darker than midnight ")
+  other.type(field, "{opening} voice is darker than honey ")
+  other.click("Speak")
+  one.click("Speak")
+  one.click("Skip")
+  expect one.count(css(".victory")) == 1 and other.count(css(".victory")) == 0
+  other.click("Skip")
+  for tab in [one, other] {
+    expect tab.texts(css(".entry small")) == ["She dropped the cheese", "A whole compliment"]
+    expect tab.texts(css(".reward"))
+      == ["You took 2 speeches and no hints, and par was 8. That earns every wedge."]
+  }
+}
+
+test "the game starts afresh if what's saved can't be read" {
+  tab = open_tab("/")
+  say(tab, "O")
+  tab.store(:unsent, slot_key, "rubbish")
+  tab.reload()
+  say(tab, "O Crow")
+  expect tab.texts(css(".entry .words")) == ["O Crow"]
 }
 
 const notice = "Your saved games couldn’t be read. Their text has been kept in this browser."
@@ -171,6 +223,14 @@ test "the notice is in view however the page is scrolled, and every control can 
     expect box.y >= 0.0 and box.y + box.height <= F64(height)
     tab.click(control)
   }
+}
+
+test "the game goes on when storage is full" {
+  tab = open_tab("/")
+  tab.set_storage_full(true)
+  say(tab, "O")
+  say(tab, "O Crow")
+  expect tab.texts(css(".entry .words")) == ["O Crow", "O"]
 }
 
 test "play goes on in a browser that has no room to keep the text, and it's left where it is" {

@@ -1,7 +1,48 @@
-import test_tabs { BrowserTab, css, open_blank_tab, wait }
-import ./playing { draft, field }
+import test_tabs { BrowserTab, css, open_blank_tab, open_tab, role, wait }
+import ./playing { draft, field, narration, pick, say }
 
 with test_tabs
+
+test "a draft can be edited in the middle" {
+  tab = open_tab("/")
+  pick(tab, "O Crow honey Duchess")
+  tab.click("Insert after word 1")
+  pick(tab, "elegant peerless")
+  tab.click("Erase")
+  tab.click("Remove word 4, honey")
+  expect draft(tab) == "O elegant Crow Duchess"
+  tab.click("Clear")
+  expect draft(tab) == "" and tab.is_disabled("Erase")
+}
+
+test "the next tile replaces the word that she interrupted" {
+  tab = open_tab("/")
+  say(tab, "O Crow Duchess voice")
+  expect narration(tab) == "She cuts you off at word 3, “Duchess”. No ending could save that."
+  expect tab.texts(css(".selected")) == ["Duchess"]
+  pick(tab, "your")
+  expect draft(tab) == "O Crow your voice"
+}
+
+test "the draft and the tray are marked with what the notebook knows" {
+  tab = open_tab("/")
+  say(tab, "O Crow Duchess")
+  expect tab.texts(css(".tray .refused")) == ["Duchess"]
+  tab.click("Clear")
+  expect tab.texts(css(".tray .refused")) == []
+  pick(tab, "O Crow Duchess your")
+  expect tab.texts(css(".speech-line .heard")) == ["O", "Crow"]
+  expect tab.texts(css(".speech-line .refused")) == ["Duchess"]
+  expect tab.texts(css(".speech-line .wasted")) == ["your"]
+  expect narration(tab) == "You’ve begun this way before, and she stopped you at “Duchess”."
+}
+
+test "a mistake that hasn't been tried isn't given away" {
+  tab = open_tab("/")
+  say(tab, "O Crow Duchess")
+  pick(tab, "Empress")
+  expect tab.texts(css(".speech-line .untried")) == ["Empress"]
+}
 
 const speech = "your voice is sweeter than honey"
 const voice = "Remove word 2, voice"
@@ -94,4 +135,20 @@ test "a finger can take a tile elsewhere" {
   tab.finger_move(line, 15.0, 25.0)
   tab.finger_up()
   expect draft(tab) == "voice your is sweeter than honey"
+}
+
+test "dragging a tile moves it, and doesn't remove it" {
+  tab = open_tab("/")
+  pick(tab, "Crow elegant O")
+  tab.drag("Remove word 3, O", "Remove word 1, Crow")
+  expect draft(tab) == "O Crow elegant"
+}
+
+test "a mumble can be moved, and the keyboard keeps its place when the tile is disabled" {
+  tab = open_tab("/")
+  pick(tab, "Crow Duchess")
+  tab.press_in("mumble", "enter")
+  expect tab.is_focused(role(:group, "Blank"))
+  tab.drag("Remove word 3, mumble", "Remove word 1, Crow")
+  expect draft(tab) == "mumble Crow Duchess" and tab.is_disabled("mumble")
 }

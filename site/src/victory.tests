@@ -1,5 +1,8 @@
 import test_tabs { css, open_tab, wait }
-import ./playing { draft, narration, open_after_speech, pick, picture, say, see_her_rules, start_over, win_first_crow }
+import ./playing {
+  draft, narration, open_after_speech, pick, picture, say, see_her_rules, start_over,
+  win_first_crow,
+}
 import ./rules/speeches { first_win }
 
 with test_tabs

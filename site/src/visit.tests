@@ -1,5 +1,5 @@
 import test_tabs { BrowserTab, css, open_tab, wait }
-import ./playing { draft, draft_and_field, field, go_to, pick, picture, say }
+import ./playing { draft, draft_and_field, field, go_to, narration, pick, picture, say }
 import ./rules/speeches { first_win }
 
 with test_tabs
@@ -175,6 +175,17 @@ test "a win counts from its first word, and shows as soon as she's no longer lis
   expect tab.is_visible("The Cheddar is yours!") == (ending != :leaving)
   tab.click("Crows")
   expect first_portrait(tab) == ("3 of 3 wedges", false)
+}
+
+test "a speech that's left halfway doesn't reach the next crow" {
+  tab = open_tab("/")
+  pick(tab, "O Crow Duchess")
+  tab.click("Speak")
+  go_to(tab, "Mrs. Twopenny")
+  wait(3s)
+  expect narration(tab).starts_with("She’ll listen") and tab.count(css(".entry")) == 0
+  tab.back()
+  expect tab.texts(css(".entry del")) == ["Duchess"]
 }
 
 test "the end of a speech that was left halfway doesn't give away the next crow's answer" {
