@@ -1,7 +1,7 @@
 import test_tabs { BrowserTab, css, open_tab, role, wait }
 import ./playing {
   call_by, field, make_call, narration, narration_color, open_dare, pick_call, picture, posed, say,
-  slot_key, store_notes,
+  slot_key, store_notes, win_first_crow,
 }
 import ./rules/crows { Crow }
 import ./rules/dare { Trial }
@@ -142,6 +142,25 @@ test "a call can be changed until it's confirmed, and nothing tells how it went 
   expect heard.join(" ") == write(if right is :interrupted(at) { speech[..at + 1] } else { speech })
   expect tab.name_of(css(".rounds [role=img]")) == if is_right { "Right" } else { "Wrong" }
   expect heading(tab) == "The second of seven speeches" and tab.is_disabled("Confirm my call")
+}
+
+test "a call that's only picked is forgotten at a reload, and doesn't cost the feather" {
+  set_time_limit(3m)
+  tab = open_tab("/")
+  tab.set_frame_rate(4)
+  win_first_crow(tab)
+  tab.click("Accept the dare")
+  expect narration(tab) == "The magpie clears her throat. How will the crow take this?"
+  first = posed(tab)
+  pick_call(tab, :unfinished)
+  expect tab.texts(css(".picked")) == ["Your call: She’ll wait for more."]
+
+  tab.reload()
+  expect heading(tab) == "The first of seven speeches" and posed(tab) == first
+  expect tab.is_disabled("Confirm my call")
+  expect tab.texts(css(".picked")) == ["Her three words don’t matter here."]
+  call_by(tab, taste_of(1), 7)
+  expect tab.is_visible("“So it wasn’t luck.” The magpie gives you a feather from her tail.")
 }
 
 test "a call stands from when it's confirmed, and two tabs get one call between them" {

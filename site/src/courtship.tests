@@ -1,6 +1,7 @@
 // What she makes of a speech, from its first tile to her answer.
 import test_tabs { css, open_tab, wait }
 import ./playing { make_call, narration, notebook_lines, pick, picture, posed, say, win_first_crow }
+import ./rules/speeches { resident_wins }
 
 with test_tabs
 
@@ -18,30 +19,9 @@ test "she tells an unfinished speech, a whole one and a winning one apart" {
 
 test "each resident falls for a speech that was worked out by hand" {
   set_time_limit(3m)
-  (number, speech) = each(
-    (
-      2,
-      "your gaze is sweeter than honey yet darker than midnight and brighter than starlight yet sweeter than honey",
-    ),
-    (3, "O elegant dazzling Crow Duchess Empress your plumage is darker than midnight"),
-    (
-      4,
-      "O elegant peerless Crow Duchess truly surely your voice is sweeter than honey forever indeed",
-    ),
-    (5, "your gaze is darker and brighter than starlight and midnight O Crow Empress"),
-    (6, "O elegant Crow your voice which larks whom kings praise envy is darker than honey"),
-    (
-      7,
-      "O peerless elegant Crow Duchess Empress Princess Duchess your voice is far sweeter than honey yet far far darker than midnight",
-    ),
-    (
-      8,
-      "O elegant Crow Princess truly your voice which poets whom kings envy covet is sweeter than starlight yet darker than honey amen",
-    ),
-  )
-
+  number = each(2..=8)
   tab = open_tab("/?crow={number}")
-  say(tab, speech)
+  say(tab, resident_wins[number - 1])
   expect tab.name_of(css(".victory .wedges")) == "3 of 3 wedges"
   expect tab.attribute("Next crow", "href") == "?crow={number % 8 + 1}"
 }

@@ -33,6 +33,17 @@ test "the winning speech is drawn with each boast arching to its title" with tes
   expect words_over(tab, "remark") == "your gaze is darker than midnight"
 }
 
+test "admirers and a pair get brackets of their own" with test_tabs {
+  tab = open_tab("/?crow=8")
+  say(tab, eighth_win)
+  expect tab.count(css(".arch")) == 6 and tab.count(css(".bracket")) == 4
+  expect words_over(tab, "greeting") == "O elegant Crow Princess"
+  expect words_over(tab, "admirers") == "which kings whom poets covet envy"
+  expect words_over(tab, "pair") == "sweeter than starlight yet darker than honey"
+  expect words_over(tab, "remark")
+    == "your voice which kings whom poets covet envy is sweeter than starlight yet darker than honey"
+}
+
 test "a bracket is lowered only by those inside it" {
   spans = [
     Span { phrase: :greeting, first: 0, last: 1 },

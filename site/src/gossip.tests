@@ -1,4 +1,4 @@
-import test_tabs { css, open_tab }
+import test_tabs { BrowserTab, css, open_tab }
 import ./playing { picture, say, store_notes, win_first_crow }
 import ./rules/notebook { Notes }
 import ./rules/speeches { first_win, speech_of }
@@ -22,6 +22,22 @@ test "her last hint is a speech that wins" {
   answer = tab.texts(css(".told p"))[4]
   say(tab, answer.replace("She once fell for “", "").replace("”.", ""))
   expect picture(tab) == "Miss Pinfeather sings, and has dropped her cheese."
+}
+
+fn beside_wren(tab: BrowserTab) -> Text { tab.texts(css(".gossip small")).join("") }
+
+test "the line beside the wren gives her price, and says when she has no more to tell" {
+  tab = open_tab("/")
+  expect beside_wren(tab) == "The wren knows her rules, but will want most of the cheese."
+  for _ in 0..4 {
+    tab.click("Ask for a hint")
+    expect beside_wren(tab) == "You’ve paid her price. The rest is free."
+  }
+
+  tab.click("Show an answer")
+  expect beside_wren(tab) == "That’s all she knows."
+  win_first_crow(tab)
+  expect beside_wren(tab) == "The cheese is won, so she has no more to tell."
 }
 
 test "no hint can be bought in the middle of a speech" {

@@ -76,3 +76,12 @@ test "a suggestion always adds to the notebook, and none is left once they've al
     expect (tab.count(css(".entry")), tab.count(css(".opener"))) == (tried, 3 - tried)
   }
 }
+
+test "the openers are suggested until the fourth speech, and a repeated one doesn't count" {
+  tab = open_tab("/")
+  for text in ["O", "your", "honey", "O"] { say(tab, text) }
+  expect tab.texts(css(".opener"))
+    == ["“O Crow”", "“O dazzling Crow”", "“your voice is sweeter than honey”"]
+  say(tab, "voice")
+  expect tab.count(css(".opener")) == 0
+}

@@ -1,5 +1,6 @@
 import test_tabs { css, open_blank_tab, open_tab }
-import ./playing { crow_name, draft, win_first_crow }
+import ./playing { crow_name, draft, go_to, say, win_first_crow }
+import ./rules/speeches { resident_wins }
 
 with test_tabs
 
@@ -13,6 +14,32 @@ test "a win leads on to the next crow, who has a notebook of her own" {
   tab.back()
   expect tab.is_visible("The Cheddar is yours!")
   expect crow_name(open_tab("/")) == "Mrs. Twopenny"
+}
+
+test "Next crow passes over a crow that's been won" {
+  set_time_limit(2m)
+  tab = open_tab("/?crow=2")
+  say(tab, resident_wins[1])
+  go_to(tab, "Miss Pinfeather")
+  win_first_crow(tab)
+  tab.click("Next crow")
+  expect tab.address() == "/?crow=3" and crow_name(tab) == "Lady Lavinia Larchleigh"
+}
+
+test "the last resident to be won leads to a wild crow, and a bare address then opens the first" {
+  set_time_limit(3m)
+  tab = open_tab("/")
+  tab.set_frame_rate(4)
+  for at, speech in resident_wins {
+    say(tab, speech)
+    is_last = at == 7
+    expect tab.is_visible("Find a wild crow") == is_last and tab.is_visible("Next crow") != is_last
+    tab.click(if is_last { "Find a wild crow" } else { "Next crow" })
+  }
+
+  expect tab.has_text(css(".rumor"), "a stranger here")
+  tab.visit("/")
+  expect crow_name(tab) == "Miss Pinfeather" and tab.is_visible("The Cheddar is yours!")
 }
 
 test "the list of crows shows the wedges won from each, and goes to the one that's chosen" {

@@ -1,5 +1,7 @@
 import test_tabs { BrowserTab, css, open_tab, wait }
-import ./playing { draft, draft_and_field, field, go_to, narration, pick, picture, say }
+import ./playing {
+  draft, draft_and_field, field, go_to, narration, notebook_lines, pick, picture, say,
+}
 import ./rules/speeches { first_win }
 
 with test_tabs
@@ -50,6 +52,16 @@ test "editing during a recital ends it, and her answer doesn't land on the new d
   pick(tab, "sweeter")
   expect draft(tab) == "your voice is sweeter"
   expect tab.texts(css(".entry .words")) == ["O Crow Duchess"]
+}
+
+test "typing a letter ends a recital too, and her answer picks out no tile" {
+  tab = open_tab("/")
+  begin_speech(tab, "O Crow Duchess your")
+  tab.type(field, "d")
+  wait(3s)
+  expect draft_and_field(tab) == ("O Crow Duchess your", "d") and tab.count(css(".selected")) == 0
+  expect notebook_lines(tab) == ["O Crow Duchess", "Cut off"]
+  expect narration(tab) == "You’ve begun this way before, and she stopped you at “Duchess”."
 }
 
 test "a speech counts even if the page is reloaded halfway through" {
