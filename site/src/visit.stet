@@ -9,9 +9,7 @@ import ./rules/draft { Draft }
 import ./rules/listening { Verdict }
 import ./rules/notebook { Entry, Mark, Notebook, Notes, Precedent }
 import ./rules/score { Win, par_for, win_in }
-import ./rules/typing {
-  Highlight, completions, finishes_word, letters_in, read_typed, unknown_word,
-}
+import ./rules/typing { Highlight, Reading, Snag, Taken, finishes_word }
 import ./rules/words { Word }
 import ./sound
 import ./wording
@@ -37,29 +35,26 @@ pub helper visit(crow: Crow) {
 
   // The mumble comes last, so that any other word is suggested first.
   pub live tiles: List<Word> = @puzzle.tiles() + [Word.mumble]
-  live typable: List<Word> = @tiles.filter(word => @draft.has_room_for(word))
 
   pub live speech: List<Word> = @draft.words()
-  pub live suggestions: List<Word> = completions(letters_in(@typed), @typable)
+  live reading = Reading(@typed, @tiles, @draft)
+  live suggestions: List<Word> = @reading.suggestions
   pub live list = combobox.choices(@suggestions, mode: :auto_highlight, on.pick: pick(value))
 
-  live highlight: Highlight? =
-    @list.active.map(at => Highlight { letters: letters_in(@typed), word: @suggestions[at] })
+  live highlight: Highlight? = @list.active.map(at => @reading.highlight(at))
 
   // Text that's being composed changes the suggestions, so its commit needs the earlier highlight.
   var highlight_before_composing: Highlight? = none
 
-  // This can be several words, if what held them up has since been corrected or removed.
-  live can_finish_typing = not read_typed("{@typed} ", @typable).words.is_empty()
-  pub live stuck_word: Text? = unknown_word(@typed, @typable)
+  pub live snag: Snag? = @reading.snag()
 
   pub live notes: Notes = progress.notes_on(crow.number)
   pub live notebook = Notebook(@puzzle, @notes)
   live precedent = @notebook.precedent(@speech)
 
   // While a word is being typed, a tile that doesn't finish it would land one place further on.
-  pub live struck_out: List<Word> = @notebook.refused_after(@draft.opening())
-    .filter(word => not @can_finish_typing or @suggestions.has(word))
+  pub live struck_out: List<Word> =
+    @notebook.refused_after(@draft.opening()).filter(word => @reading.lands_at_caret(word))
 
   pub live win: Win? = win_in(@notebook, @notes.hints, par_for(crow.taste))
 
@@ -105,7 +100,8 @@ pub helper visit(crow: Crow) {
   }
 
   pub live narration: Text = match @shown {
-    :composing => wording.prospect(@speech, @precedent, @stuck_word)
+    :composing if @snag is some(snag) => wording.objection(snag)
+    :composing => wording.prospect(@speech, @precedent)
     :reciting(_) => "She closes her eyes and preens…"
     :answered(entry) => wording.reaction(@puzzle, entry, is_studying: @is_studying)
     :dared(_) => wording.dare_so_far(@rounds)
@@ -183,24 +179,24 @@ pub helper visit(crow: Crow) {
     offer_to_give_up.stop()
   }
 
-  // The tile finishes the word that's being typed if it can, and otherwise comes after it.
-  pub fn pick(word: Word) {
-    // Of several words that are waiting, only the last can still be being typed.
-    if @suggestions.is_empty() and @can_finish_typing { take_words(@typed, none) }
-    if @suggestions.has(word) { @typed = "" } else { finish_typing() }
-    revise(it => it.add(word))
-  }
+  pub fn pick(tile: Word) { take_in(read(@typed, @highlight).take_with(tile)) }
 
   // The field now holds `text`, after an edit that put `entered` into it.
   pub fn type_in(text: Str, entered: Str) {
-    if finishes_word(entered) { take_words(text, @highlight) } else { leave_waiting(text) }
+    if finishes_word(entered) {
+      take_in(read(text, @highlight).take_finished())
+    } else {
+      leave_waiting(text)
+    }
   }
 
   pub fn start_composing() { @highlight_before_composing = @highlight }
 
   // What an input method commits counts as a paste. If it cancels, `committed` is empty.
   pub fn end_composing(text: Str, committed: Str) {
-    if finishes_word(committed) { take_words(text, @highlight_before_composing) }
+    if finishes_word(committed) {
+      take_in(read(text, @highlight_before_composing).take_finished())
+    }
   }
 
   pub fn leave_waiting(text: Str) {
@@ -208,21 +204,19 @@ pub helper visit(crow: Crow) {
     revise(_ => {})
   }
 
-  fn take_words(text: Str, highlight: Highlight?) {
-    found = read_typed(text, @typable, highlight: highlight)
-    @typed = found.rest
-    revise(it => for word in found.words { it.add(word) })
+  fn read(text: Str, highlight: Highlight?) -> Reading {
+    Reading(text, @tiles, @draft, highlight: highlight)
   }
 
-  fn finish_typing() {
-    if @typed.is_empty() { return }
-    if @can_finish_typing or @stuck_word is none { take_words("{@typed} ", @highlight) }
+  fn take_in(taken: Taken) {
+    @typed = taken.rest
+    revise(it => for word in taken.words { it.add(word) })
   }
 
   // Begins the speech, or skips to her answer if it has already begun. If text is left in the
   // field, the line says why instead.
   pub fn speak() {
-    finish_typing()
+    if read(@typed, @highlight).take_all() is some(taken) { take_in(taken) }
     if not @typed.is_empty() {
       turn_to_draft()
     } else if not @speech.is_empty() {

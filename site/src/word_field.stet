@@ -45,7 +45,7 @@ pub view WordField(game: visit) {
     if @has_focus {
       <combobox.Listbox
         list={game.list}
-        no_options={if game.stuck_word is none { "" } else { "No matches" }}
+        no_options={if game.snag is none { "" } else { "No matches" }}
       >
         view row(word) { {word.text} }
       </combobox.Listbox>

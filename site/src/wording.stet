@@ -4,15 +4,17 @@ import ./rules/listening { Verdict }
 import ./rules/notebook { Entry, Precedent }
 import ./rules/puzzle { Outcome, Puzzle }
 import ./rules/score { Win }
-import ./rules/typing { completions }
+import ./rules/typing { Snag }
 import ./rules/words { Word }
 
-pub fn prospect(speech: [Word], precedent: Precedent, unknown_word: Text?) -> Text {
-  if unknown_word is some(letters) {
-    if completions(letters, [:mumble]).is_empty() { return "The fox has no tile for “{letters}”." }
-    return "A speech can have only one mumble."
+pub fn objection(snag: Snag) -> Text {
+  match snag {
+    :no_tile(letters) => "The fox has no tile for “{letters}”."
+    :second_mumble => "A speech can have only one mumble."
   }
+}
 
+pub fn prospect(speech: [Word], precedent: Precedent) -> Text {
   if precedent.is_refused {
     return "You’ve begun this way before, and she stopped you at “{speech[precedent.heard].text}”."
   }

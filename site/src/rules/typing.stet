@@ -1,4 +1,5 @@
-// Turns typed letters into tiles.
+// What the text in the field means: which tiles its words become, what's left over, and why.
+import ./draft { Draft }
 import ./words { Word }
 
 const punctuation = [",", ".", "!", "?", ";", ":", "\"", "“", "”"]
@@ -13,11 +14,8 @@ fn with_marks_as_spaces(text: Str) -> Text {
 // Whether typing or pasting this finishes a word. Spaces that were already in the field don't.
 pub fn finishes_word(entered: Str) -> Bool { with_marks_as_spaces(entered).has(' ') }
 
-// A word that's being corrected may have spaces around it.
-pub fn letters_in(text: Str) -> Str { text.trim_start().trim_end_chars(space) }
-
 // The tiles that start with these letters, in either case.
-pub fn completions(letters: Str, tiles: [Word]) -> List<Word> {
+fn completions(letters: Str, tiles: [Word]) -> List<Word> {
   if letters.is_empty() { return [] }
   tiles.filter(word => word.text.lower_ascii().starts_with(letters.lower_ascii()))
 }
@@ -25,31 +23,115 @@ pub fn completions(letters: Str, tiles: [Word]) -> List<Word> {
 // The suggestion that's highlighted for the letters in the field.
 pub data Highlight { letters: Text, word: Word }
 
-pub data Typed { words: List<Word>, rest: Text }
+// Why a word can't become a tile.
+pub type Snag = no_tile(letters: Text) | second_mumble
 
-// A space or punctuation finishes a word. The first takes the highlight, unless it has new letters,
-// and any other becomes the first tile that it could be. `rest` has the word that's still being
-// typed, or else everything from the first word that has no tile. A mumble uses up its tile.
-pub fn read_typed(text: Str, tiles: [Word], highlight: Highlight? = none) -> Typed {
+// The words that go into the speech, and the text that stays in the field.
+pub data Taken { words: List<Word>, rest: Text }
+
+// How the text ends.
+type Tail =
+  // Every word has a space or a mark after it.
+  | finished
+  // The last word has neither yet.
+  | begun(letters: Text)
+  // `rest` has the first word that can't become a tile, and all that follows it.
+  | stuck(snag: Snag, rest: Text)
+
+pub type Reading {
+  text: Text,
+  // A tile for each word, up to any that's stuck.
+  words: List<Word> = [],
+  tail: Tail = :finished,
+  // The tiles that could finish the last word, if it's begun or is alone in the field.
+  finishers: List<Word> = [],
+  // Only a word that's alone gets suggestions.
+  pub readonly suggestions: List<Word> = [],
+}
+
+// Each word becomes the first tile that it could be, or else the highlight, if it's the first word
+// and has no new letters. The words are tried on the draft, which says whether they have room.
+pub fn Reading.new(
+  text: Str,
+  tiles: [Word],
+  take draft: Draft,
+  highlight: Highlight? = none,
+) -> Reading {
   spaced = with_marks_as_spaces(text)
-  var words = List<Word>(), rest: Str = spaced.trim_start()
-  while rest.cut(' ') is (letters, some(after)) {
-    if words.is_empty() and highlight is some(seen) and seen.letters.starts_with(letters) {
-      words.push(seen.word)
-    } else {
-      choices = completions(letters, tiles)
-      words.push(choices.first_where(word => word != :mumble or not words.has(:mumble)) else break)
+  var reading = Reading { text }, rest: Str = spaced.trim_start()
+  while not rest.is_empty() {
+    (letters, after) = rest.cut(' ')
+    matches = completions(letters, tiles)
+    highlighted = if reading.words.is_empty() { highlight?.word_for(letters) } else { none }
+    word = highlighted else matches.first_where(it => draft.has_room_for(it)) else {
+      snag: Snag = if matches.is_empty() { :no_tile(letters) } else { :second_mumble }
+      reading.tail = :stuck(snag, rest)
+      break
     }
 
-    rest = after.trim_start()
+    is_alone = letters == without_spaces_around(text)
+    if is_alone or after is none {
+      reading.finishers = matches.filter(it => draft.has_room_for(it))
+    }
+
+    if is_alone { reading.suggestions = reading.finishers }
+    if after is none { reading.tail = :begun(letters) }
+    reading.words.push(word)
+    draft.add(word)
+    rest = (after else "").trim_start()
   }
 
-  Typed { words, rest }
+  reading
 }
 
-// The first word that would be left in the field if this text were finished.
-pub fn unknown_word(text: Str, tiles: [Word]) -> Text? {
-  left = read_typed("{text} ", tiles).rest
-  (letters, _) = left.cut(' ')
-  if letters.is_empty() { none } else { letters }
+fn Highlight.word_for(self, letters: Str) -> Word? {
+  if @letters.starts_with(letters) { @word } else { none }
 }
+
+// A word that's being corrected may have spaces around it.
+fn without_spaces_around(text: Str) -> Str { text.trim_start().trim_end_chars(space) }
+
+pub fn Reading.snag(self) -> Snag? {
+  if @tail is :stuck(snag, _) { snag } else { none }
+}
+
+pub fn Reading.highlight(self, at: Int) -> Highlight {
+  Highlight { letters: without_spaces_around(@text), word: @suggestions[at] }
+}
+
+// Whether a click on this tile would put it at the caret, and not after some of the field's words.
+pub fn Reading.lands_at_caret(self, tile: Word) -> Bool {
+  @words.is_empty() or @suggestions.has(tile)
+}
+
+// A space or a mark takes every word but one that's still being typed.
+pub fn Reading.take_finished(self) -> Taken {
+  match @tail {
+    :finished => Taken { words: @words, rest: "" }
+    :begun(letters) => Taken { words: @all_but_last(), rest: letters }
+    :stuck(_, rest) => Taken { words: @words, rest }
+  }
+}
+
+// Speak finishes the last word too, as a space at the end would. Returns none if the field is to be
+// left alone, because it's empty or is stuck at its first word.
+pub fn Reading.take_all(self) -> Taken? {
+  match @tail {
+    _ if @text.is_empty() => none
+    :stuck(_, _) if @words.is_empty() => none
+    :stuck(_, rest) => Taken { words: @words, rest: "{rest} " }
+    :finished | :begun(_) => Taken { words: @words, rest: "" }
+  }
+}
+
+// A tile that's clicked finishes the last word if it can, and otherwise comes after the words.
+pub fn Reading.take_with(self, tile: Word) -> Taken {
+  match @tail {
+    :stuck(_, _) if @words.is_empty() => Taken { words: [tile], rest: @text }
+    :stuck(_, rest) => Taken { words: @words + [tile], rest }
+    _ if @finishers.has(tile) => Taken { words: @all_but_last() + [tile], rest: "" }
+    else => Taken { words: @words + [tile], rest: "" }
+  }
+}
+
+fn Reading.all_but_last(self) -> [Word] { @words[..@words.size - 1] }
