@@ -1,20 +1,20 @@
+import ./recital { speech_recital }
 import ./rules/listening { Verdict }
 import ./rules/words { Word, write }
-import ./visit { visit }
 import ./wording
 
 // One of the magpie's speeches, and the fox's call. Give it the speech as its key, so that a call
 // that's picked for one is never left for the next.
-pub view Calling(game: visit, speech: [Word]) {
+pub view Calling(recital: speech_recital, speech: [Word]) {
   var picked: Verdict? = none
-  live is_listening = game.saying is not none
+  live is_listening = recital.saying is not none
 
   fn confirm() {
     call = @picked else return
 
     // The choices are about to be disabled, and one of them may have the focus.
     if not @is_listening { Window.focus("confirm-call") }
-    game.call(speech, call)
+    recital.begin_or_skip(:magpie(call), speech)
   }
 
   <form class="calling" on.submit={confirm()}>
@@ -25,8 +25,8 @@ pub view Calling(game: visit, speech: [Word]) {
         for at, word in speech key at {
           <label
             class="tile kind-{word.kind.name}"
-            class.heard={game.saying is some(said) and at < said}
-            class.saying={game.saying == at}
+            class.heard={recital.saying is some(said) and at < said}
+            class.saying={recital.saying == at}
           >
             <Choice speech={speech} call={:interrupted(at)} picked={edit @picked}/>
             {word.text}

@@ -1,37 +1,45 @@
 import icons { Icon }
+import ./desk { writing_desk }
+import ./game { crow_game }
+import ./recital { speech_recital }
 import ./speech_line { SpeechLine }
 import ./tray { Tray }
-import ./visit { visit }
-import ./word_field { WordField }
+import ./word_field { WordField, word_field }
 
 // Where a speech is put together, by tile or by keyboard.
-pub view Composer(game: visit) {
-  live is_blank = game.speech.is_empty() and game.typed.is_empty()
+pub view Composer(
+  game: crow_game,
+  desk: writing_desk,
+  field: word_field,
+  recital: speech_recital,
+  on.speak,
+) {
+  live is_blank = desk.speech.is_empty() and desk.typed.is_empty()
 
-  <SpeechLine game={game}/>
-  <form class="controls" on.submit={game.speak()}>
-    <WordField game={game}/>
+  <SpeechLine desk={desk} recital={recital}/>
+  <form class="controls" on.submit={on.speak()}>
+    <WordField field={field} desk={desk}/>
     <button
       type="button"
       class="ghost"
-      disabled={game.draft.caret == 0}
-      on.click={game.revise(it => it.erase())}
+      disabled={desk.draft.caret == 0}
+      on.click={desk.revise(it => it.erase())}
     >
       <Icon name={icons.delete}/>
       "Erase"
     </button>
-    <button type="button" class="ghost" disabled={@is_blank} on.click={game.start_from([])}>
+    <button type="button" class="ghost" disabled={@is_blank} on.click={desk.start_from([])}>
       "Clear"
     </button>
     <button class="primary speak" disabled={@is_blank}>
-      if game.saying is none { "Speak" } else { "Skip" }
+      if recital.saying is none { "Speak" } else { "Skip" }
     </button>
   </form>
   <Tray
     tiles={game.tiles}
     required={game.puzzle.required}
-    refused={game.struck_out}
-    has_mumbled={game.speech.has(:mumble)}
-    on.pick={game.pick(value)}
+    refused={field.struck_out}
+    has_mumbled={desk.speech.has(:mumble)}
+    on.pick={field.pick(value)}
   />
 }

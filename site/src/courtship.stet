@@ -14,67 +14,85 @@ import ./visit { visit }
 
 // The whole game for one crow.
 pub view Courtship(crow: Crow) {
-  live game = visit(crow)
+  live fox = visit(crow)
 
   // On a phone, the notebook is far below the speech, and the picture is above it.
   fn reuse(words: [Word]) {
-    @game.start_from(words)
+    @fox.desk.start_from(words)
     Window.scroll_into_view("speech")
   }
 
   task show_the_cheese_fall {
-    run while @game.win is not none
+    run while @fox.game.win is not none
 
     Window.scroll_into_view("scene")
   }
 
-  <main class="courtship" class.won={@game.win is not none}>
+  <main class="courtship" class.won={@fox.game.win is not none}>
     <section class="stage leaf">
       <Scene
         crow={crow}
-        mood={@game.mood}
-        has_cheese={@game.win is none}
-        is_dared={@game.posed is not none}
-        praise={@game.praise}
-        word={@game.word}
+        mood={@fox.mood}
+        has_cheese={@fox.game.win is none}
+        is_dared={@fox.game.posed is not none}
+        praise={@fox.praise}
+        word={@fox.recital.word}
       />
-      <Plaque crow={crow} required={@game.puzzle.required} speech={@game.ticked}/>
+      <Plaque crow={crow} required={@fox.game.puzzle.required} speech={@fox.ticked}/>
       <div class="desk" tabindex="-1">
-        <p class="narration {@game.tone}" role="status">{@game.narration}</p>
-        if @game.win is some(win) {
+        <p class="narration {@fox.tone}" role="status">{@fox.narration}</p>
+        if @fox.game.win is some(win) {
           <Victory
             crow={crow}
             win={win}
-            is_listening={@game.saying is not none}
-            on.start_over={@game.offer_to_start_over()}
+            is_listening={@fox.recital.saying is not none}
+            on.start_over={@fox.offer_to_start_over()}
           >
-            <Magpie crow={crow} game={@game}/>
+            <Magpie
+              crow={crow}
+              game={@fox.game}
+              recital={@fox.recital}
+              on.accept={@fox.accept_dare()}
+              on.give_up={@fox.offer_to_give_up()}
+            />
           </Victory>
           // This is a new composer, so that a win sends the focus back to the top of the desk.
-          if @game.posed is none {
+          if @fox.game.posed is none {
             <h3 class="eyebrow study">"Keep studying her"</h3>
-            <Composer game={@game}/>
+            <Composer
+              game={@fox.game}
+              desk={@fox.desk}
+              field={@fox.field}
+              recital={@fox.recital}
+              on.speak={@fox.speak()}
+            />
           }
         } else {
-          <Composer game={@game}/>
+          <Composer
+            game={@fox.game}
+            desk={@fox.desk}
+            field={@fox.field}
+            recital={@fox.recital}
+            on.speak={@fox.speak()}
+          />
         }
       </div>
     </section>
     <aside>
       <NotebookPage
-        notebook={@game.notebook}
+        notebook={@fox.game.notebook}
         par={par_for(crow.taste)}
-        win={@game.win}
-        can_reuse={@game.posed is none}
+        win={@fox.game.win}
+        can_reuse={@fox.game.posed is none}
         on.reuse={reuse(value)}
       />
-      if @game.win is none or @game.notes.hints > 0 {
+      if @fox.game.win is none or @fox.game.notes.hints > 0 {
         <Gossip
           secrets={secrets_of(crow.taste)}
-          solution={@game.puzzle.solution}
-          hints={@game.notes.hints}
-          is_won={@game.win is not none}
-          can_ask={@game.saying is none}
+          solution={@fox.game.puzzle.solution}
+          hints={@fox.game.notes.hints}
+          is_won={@fox.game.win is not none}
+          can_ask={@fox.recital.saying is none}
           on.ask={progress.record_hint(crow)}
         />
       }

@@ -1,17 +1,18 @@
 import ./calling { Calling }
+import ./game { crow_game }
 import ./progress
+import ./recital { speech_recital }
 import ./rounds { Rounds }
 import ./rules/crows { Crow }
 import ./rules/secrets { secrets_of }
 import ./rules/words { write }
-import ./visit { visit }
 import ./wording
 
 const ordinals: List<Text> = ["first", "second", "third", "fourth", "fifth", "sixth", "seventh"]
 
 // The second round, from the magpie's offer to the rules that the fox was up against. The focus
 // comes here whenever a control in it goes away.
-pub view Magpie(crow: Crow, game: visit) {
+pub view Magpie(crow: Crow, game: crow_game, recital: speech_recital, on.accept, on.give_up) {
   // On a phone, the last call may have been confirmed with the top of the dare out of view.
   task show_what_comes_next {
     run while game.notes.dare is :accepted(_)
@@ -32,23 +33,27 @@ pub view Magpie(crow: Crow, game: visit) {
     } else if game.posed is some(speech) {
       <div class="row">
         <h3 id="magpie-title">"The {ordinals[game.rounds.size]} of seven speeches"</h3>
-        <button class="small ghost end" on.click={game.offer_to_give_up()}>"Give up"</button>
+        <button class="small ghost end" on.click={on.give_up()}>"Give up"</button>
       </div>
-      <Calling key={write(speech)} game={game} speech={speech}/>
+      <Calling key={write(speech)} recital={recital} speech={speech}/>
     } else {
-      <Offer game={game}/>
+      <Offer
+        can_win_feather={game.notes.hints == 0}
+        on.accept={on.accept()}
+        on.decline={on.give_up()}
+      />
     }
     if not game.rounds.is_empty() { <Rounds rounds={game.rounds}/> }
   </section>
 }
 
-view Offer(game: visit) {
+view Offer(can_win_feather: Bool, on.accept, on.decline) {
   <div class="offer">
     <div>
       <h3 id="magpie-title">"The magpie’s dare"</h3>
       <p>
         "“Luck! If you know her rules, foretell how she’ll take seven speeches.” "
-        if game.notes.hints == 0 {
+        if can_win_feather {
           "Get all seven right to win a feather."
         } else {
           "You asked the wren, so there’s no feather to win."
@@ -57,13 +62,13 @@ view Offer(game: visit) {
       </p>
     </div>
     <div class="row">
-      <button on.click={game.accept_dare()}>"Accept the dare"</button>
-      <button class="ghost" on.click={game.offer_to_give_up()}>"See her rules"</button>
+      <button on.click={on.accept()}>"Accept the dare"</button>
+      <button class="ghost" on.click={on.decline()}>"See her rules"</button>
     </div>
   </div>
 }
 
-view Reckoning(crow: Crow, game: visit) {
+view Reckoning(crow: Crow, game: crow_game) {
   <h3 id="magpie-title">
     if game.notes.dare is :given_up {
       "You gave up the magpie’s dare"
