@@ -32,28 +32,28 @@ pub view Courtship(crow: Crow) {
     <section class="stage leaf">
       <Scene
         crow={crow}
-        mood={@fox.mood}
+        mood={@fox.shown.mood}
         has_cheese={@fox.game.win is none}
         is_dared={@fox.game.posed is not none}
-        praise={@fox.praise}
+        praise={@fox.shown.praise}
         word={@fox.recital.word}
       />
-      <Plaque crow={crow} required={@fox.game.puzzle.required} speech={@fox.ticked}/>
+      <Plaque crow={crow} required={@fox.game.puzzle.required} speech={@fox.shown.ticked}/>
       <div class="desk" tabindex="-1">
-        <p class="narration {@fox.tone}" role="status">{@fox.narration}</p>
+        <p class="narration {@fox.shown.tone}" role="status">{@fox.shown.narration}</p>
         if @fox.game.win is some(win) {
           <Victory
             crow={crow}
             win={win}
             is_listening={@fox.recital.saying is not none}
-            on.start_over={@fox.offer_to_start_over()}
+            on.start_over={@fox.questions.offer_to_start_over()}
           >
             <Magpie
               crow={crow}
               game={@fox.game}
               recital={@fox.recital}
               on.accept={@fox.accept_dare()}
-              on.give_up={@fox.offer_to_give_up()}
+              on.give_up={@fox.questions.offer_to_give_up()}
             />
           </Victory>
           // This is a new composer, so that a win sends the focus back to the top of the desk.

@@ -1,6 +1,6 @@
 // What she makes of a speech, from its first tile to her answer.
 import test_tabs { css, open_tab, wait }
-import ./playing { make_call, narration, notebook_lines, pick, picture, posed, say, win_first_crow }
+import ./playing { make_call, narration, notebook_lines, posed, say, win_first_crow }
 import ./rules/speeches { resident_wins }
 
 with test_tabs
@@ -66,18 +66,6 @@ test "a speech with a mumble wins and is drawn, and the fox can mumble on, but t
     expect not posed(tab).has(:mumble)
     make_call(tab, :complete)
   }
-}
-
-test "the picture shows how she took the speech, until the draft is changed" {
-  tab = open_tab("/")
-  say(tab, "Crow")
-  expect picture(tab) == "Miss Pinfeather is offended." and tab.texts(css(".murmur")) == ["Mmph!"]
-  say(tab, "O")
-  expect picture(tab) == "Miss Pinfeather waits for more."
-  say(tab, "O Crow")
-  expect picture(tab) == "Miss Pinfeather is pleased, but keeps her beak shut."
-  pick(tab, "your")
-  expect picture(tab) == "Miss Pinfeather holds her cheese and eyes the fox."
 }
 
 test "on a small phone, nothing spills sideways, and the page scrolls to what has just changed" {

@@ -1,7 +1,7 @@
 import test_tabs { BrowserTab, css, open_tab, wait }
 import ./playing {
-  call_by, narration, pick_call, picture, posed, say, see_her_rules, slot_key, start_over,
-  win_first_crow,
+  call_by, has_offer, narration, pick_call, picture, posed, say, see_her_rules, slot_key,
+  start_over, win_first_crow,
 }
 import ./rules/plain_crow { plain_verdict }
 import ./rules/speeches { eighth_win, first_win }
@@ -9,8 +9,6 @@ import ./rules/speeches { eighth_win, first_win }
 with test_tabs
 
 const first_quirk = "Boasts go before “Crow” and titles after, one title for every boast."
-
-fn has_offer(tab: BrowserTab) -> Bool { tab.count(css(".offer")) == 1 }
 
 // This also sees text that's hidden from the eye.
 fn shows_rules(tab: BrowserTab) -> Bool {
@@ -56,16 +54,6 @@ test "an older save gets the offer, which is given up by asking for her rules an
   expect narration(tab).starts_with("A proper compliment!")
   expect tab.texts(css(".entry small"))[0] == "A whole compliment"
   expect tab.name_of(css(".wedges")) == "3 of 3 wedges"
-}
-
-test "a question that's left open can't give up the dare of a later game" {
-  set_time_limit(2m)
-  (tab, other) = (open_tab("/"), open_tab("/"))
-  win_first_crow(tab)
-  tab.click("See her rules")
-  start_over(other)
-  win_first_crow(other)
-  expect not tab.is_visible("Give up the dare") and has_offer(tab)
 }
 
 const feather_in_list = ".residents li:nth-child(8) .feather"

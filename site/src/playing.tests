@@ -28,6 +28,7 @@ pub fn draft_and_field(tab: BrowserTab) -> (Text, Text) { (draft(tab), tab.value
 pub fn narration(tab: BrowserTab) -> Text { tab.texts(css(".narration")).join("") }
 pub fn notebook_lines(tab: BrowserTab) -> List<Text> { tab.texts(css(".entry :is(.words, small)")) }
 pub fn crow_name(tab: BrowserTab) -> Text { tab.texts(css(".plaque h2")).join("") }
+pub fn has_offer(tab: BrowserTab) -> Bool { tab.count(css(".offer")) == 1 }
 pub fn picture(tab: BrowserTab) -> Text { tab.name_of(css(".scene")) }
 
 // Tests can't read styles, so these classes are from courtship.css.

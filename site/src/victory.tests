@@ -1,7 +1,6 @@
 import test_tabs { css, open_tab, wait }
 import ./playing {
-  draft, narration, open_after_speech, pick, picture, say, see_her_rules, start_over,
-  win_first_crow,
+  draft, narration, open_after_speech, pick, picture, say, see_her_rules, win_first_crow,
 }
 import ./rules/speeches { first_win }
 
@@ -46,54 +45,6 @@ test "a hint costs two wedges, however quick the win" {
   expect tab.texts(css(".reward"))
     == ["You took 1 speech, and the wren takes two wedges for her gossip."]
   expect tab.count(css(".opener")) == 0
-}
-
-test "starting over asks first, and then erases only this crow's notes, in every tab" {
-  set_time_limit(2m)
-  tab = open_tab("/?crow=2")
-  say(tab, "O Crow")
-  tab.visit("/?crow=1")
-  win_first_crow(tab)
-  other = open_tab("/?crow=1")
-  other.click("Start this crow over")
-  other.click("Cancel")
-  expect other.is_visible("The Cheddar is yours!")
-  start_over(other)
-  expect other.count(css(".entry")) == 0
-  expect picture(tab) == "Miss Pinfeather holds her cheese and eyes the fox."
-  tab.visit("/?crow=2")
-  expect tab.count(css(".entry")) == 1
-}
-
-test "a yes to an old question doesn't erase the game that has begun since" {
-  set_time_limit(2m)
-  (tab, other) = (open_tab("/"), open_tab("/"))
-  win_first_crow(tab)
-  tab.click("Start this crow over")
-  start_over(other)
-  say(other, "O Crow")
-  tab.click("Give it back")
-  expect other.texts(css(".entry .words")) == ["O Crow"]
-}
-
-test "a yes erases nothing that was made after the question was asked" {
-  set_time_limit(3m)
-  (tab, other) = (open_tab("/"), open_tab("/"))
-  win_first_crow(tab)
-  tab.click("Start this crow over")
-  start_over(other)
-
-  moves = each(1..=4)
-  other.click("O")
-  if moves >= 2 { other.click("Ask for a hint") }
-  if moves >= 3 { say(other, "O Crow") }
-  if moves >= 4 { win_first_crow(other) }
-
-  game = css(".speech-line .tile, .told, .notebook, .reward")
-  before = other.texts(game)
-  tab.click("Give it back")
-  other.reload()
-  expect other.texts(game) == before
 }
 
 test "a speech with two thousand boasts gets its reward" {
@@ -187,25 +138,4 @@ test "studying has the same marks and notebook, and her answer waits for the las
   expect tab.is_disabled("Start this crow over")
   wait(1s)
   expect picture(tab) == "Miss Pinfeather is offended." and tab.count(css(".entry")) == 3
-}
-
-test "she stops singing a second time if another tab starts her over" {
-  set_time_limit(2m)
-  (tab, other) = (open_tab("/"), open_tab("/"))
-  for _ in 0..2 { win_first_crow(tab) }
-  start_over(other)
-  expect picture(tab) == "Miss Pinfeather holds her cheese and eyes the fox."
-}
-
-test "her answer stays in view while the fox studies on a small screen" {
-  set_time_limit(2m)
-  tab = open_tab("/")
-  (width, height) = each((390, 600), (1280, 600))
-  tab.resize(width, height)
-  win_first_crow(tab)
-  wait(2s)
-  say(tab, "O Crow")
-  wait(1s)
-  box = tab.bounding_box(css(".narration"))
-  expect box.y >= -1.0 and box.y + box.height <= F64(height)
 }

@@ -22,7 +22,7 @@ pub fn prospect(speech: [Word], precedent: Precedent) -> Text {
   "She’ll listen until the first word that can’t belong to a compliment."
 }
 
-pub fn reaction(puzzle: Puzzle, entry: Entry, is_studying: Bool = false) -> Text {
+pub fn reaction(puzzle: Puzzle, entry: Entry, is_first_win: Bool) -> Text {
   speech = entry.speech
   match entry.outcome {
     :interrupted(at) =>
@@ -30,8 +30,8 @@ pub fn reaction(puzzle: Puzzle, entry: Entry, is_studying: Bool = false) -> Text
     :unfinished => "So far, so good. She leans in and waits for the rest."
     :lacking =>
       "A proper compliment! But she still longs to hear {quoted(puzzle.missing_from(speech))}."
-    :won if is_studying => "She sings again, but has no more cheese to drop."
-    :won => "Overcome, she opens her beak to sing, and down comes the cheese."
+    :won if is_first_win => "Overcome, she opens her beak to sing, and down comes the cheese."
+    :won => "She sings again, but has no more cheese to drop."
   }
 }
 
