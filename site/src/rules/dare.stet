@@ -6,6 +6,9 @@ import ./words { Word }
 
 pub const dare_size = 7
 
+// The most words that one of the magpie's speeches may have.
+pub const longest_posed = 24
+
 // The speeches are called in order. Her answers aren't saved, since they can be worked out again.
 pub data Trial { speeches: List<List<Word>>, calls: List<Verdict> = [] }
   where speeches.size == dare_size and calls.size <= dare_size and are_in_range(calls, speeches)

@@ -9,6 +9,11 @@ import ./words { Word }
 pub type Verdict = interrupted(at: Size) | unfinished | complete
 Verdict is Json
 
+// The words of a speech that get said, which include the one that she interrupts.
+pub fn Verdict.spoken(self, speech: [Word]) -> [Word] {
+  if self is :interrupted(at) { speech[..at + 1] } else { speech }
+}
+
 // One way in which a speech might go on, as the symbols that are still owed.
 type Hope = List<Symbol>
 

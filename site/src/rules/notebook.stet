@@ -58,7 +58,7 @@ pub fn Entry.heard(self) -> Int {
 pub fn Entry.spoken(self) -> [Word] {
   claim result == @speech[..min(@heard() + 1, @speech.size)]
 
-  if @outcome is :interrupted(at) { @speech[..at + 1] } else { @speech }
+  @outcome.verdict().spoken(@speech)
 }
 
 // Only the spoken words are saved. Judged afresh, they get the answer that the whole speech got.

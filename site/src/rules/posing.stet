@@ -1,7 +1,7 @@
 // The seven speeches of the magpie's dare. proposing.stet searches for them, and this has the last
 // word on whether they're fair.
 import random { Rng }
-import ./dare { dare_size }
+import ./dare { dare_size, longest_posed }
 import ./grammar { Grammar }
 import ./listening { Verdict, judge }
 import ./mixtures { have_same_tiles, mixtures_like }
@@ -9,8 +9,6 @@ import ./notebook { Notebook }
 import ./proposing { Proposal, Search }
 import ./taste { Taste }
 import ./words { Word }
-
-pub const longest_posed = 24
 
 const most_attempts = 200
 
@@ -108,10 +106,12 @@ fn rule_out_others(taste: Taste, speeches: [List<Word>]) -> Bool {
 
   grammar = taste.grammar()
   answers = speeches.map(speech => judge(grammar, speech))
-  mixtures_like(taste).all(other => other == taste or not gives(other.grammar(), speeches, answers))
+  mixtures_like(taste)
+    .all(other => other == taste or not answers_alike(other.grammar(), speeches, answers))
 }
 
-fn gives(grammar: Grammar, speeches: [List<Word>], answers: [Verdict]) -> Bool {
+// Whether a crow with this grammar would give these answers to these speeches.
+fn answers_alike(grammar: Grammar, speeches: [List<Word>], answers: [Verdict]) -> Bool {
   require answers.size == speeches.size
   claim result or any at in 0..speeches.size { judge(grammar, speeches[at]) != answers[at] }
 

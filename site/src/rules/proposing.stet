@@ -1,28 +1,22 @@
 // The magpie's search for speeches on which the crow would disagree with her rivals, which are the
 // mixtures that are one habit away from hers. None of this is proved, since posing.stet checks it.
 import random { Rng }
-import ./dare { dare_size }
+import ./dare { dare_size, longest_posed }
 import ./deriving { derive }
 import ./grammar { Grammar, Symbol }
 import ./listening { Verdict, judge }
 import ./mixtures { habits_apart, mixtures_like }
 import ./notebook { Notebook }
-import ./posing { longest_posed }
 import ./taste { Taste }
 import ./words { Kind, Word }
 
 // Each place goes to the most telling of a few speeches, so that seven are enough.
 const shortlist_size = 3
-const most_drafts = 1000
+const most_tries = 1000
 const most_steps = 100_000
 
 // `answer` is the crow's, and `listener` is a mixture that would listen to the end.
 pub data Proposal { speech: List<Word>, answer: Verdict, listener: Taste }
-
-// The words that the magpie would get to say.
-fn Proposal.spoken(self) -> [Word] {
-  if @answer is :interrupted(at) { @speech[..at + 1] } else { @speech }
-}
 
 data Mixture { taste: Taste, grammar: Grammar }
 
@@ -46,24 +40,16 @@ table reply_in(answer: Verdict) -> Reply {
   :complete       => :approving
 }
 
-// Returns none if the seven that it tried leave some rival standing.
+// A rival is standing while it agrees with her on every speech that has been chosen. Returns none
+// if the seven that it tried leave one standing.
 pub fn Search.propose(self, edit rng: Rng) -> List<Proposal>? {
   var chosen = List<Proposal>(), standing = copy @rivals
   while chosen.size < dare_size {
-    // Some rivals can be ruled out only by speeches that she cuts off, so the others come first.
-    missing = [Reply.approving, :waiting, :cutting_in].first_where(
-      reply => not chosen.any(it => reply_in(it.answer) == reply)
-    )
-    shortlist = if missing is none | some(:cutting_in) and rng.choice(standing) is some(rival) {
-      @rule_out(rival, edit rng)
-    } else {
-      reply = missing else try rng.choice(Reply.all)
-      @disputes(@rivals, it => reply_in(it.answer) == reply and @is_fresh(it), edit rng)
-    }
-
+    shortlist = @shortlist(chosen, standing, edit rng)
     best = try shortlist.min_by(it => standing.count(rival => rival.agrees_on(it)))
     standing.retain(rival => rival.agrees_on(best))
-    if not chosen.any(it => it.spoken() == best.spoken()) { chosen.push(best) }
+    spoken = best.answer.spoken(best.speech)
+    if not chosen.any(it => it.answer.spoken(it.speech) == spoken) { chosen.push(best) }
   }
 
   if standing.is_empty() { chosen } else { none }
@@ -73,9 +59,34 @@ fn Mixture.agrees_on(self, proposal: Proposal) -> Bool {
   judge(@grammar, proposal.speech) == proposal.answer
 }
 
+// A few speeches for the next place, which do the first of these jobs that's still to be done.
+fn Search.shortlist(
+  self,
+  chosen: [Proposal],
+  standing: [Mixture],
+  edit rng: Rng,
+) -> List<Proposal> {
+  replies = chosen.map(it => reply_in(it.answer))
+
+  // These two come first, since ruling out some rivals takes speeches that she cuts off.
+  if not replies.has(:approving) { return @getting(:approving, edit rng) }
+  if not replies.has(:waiting) { return @getting(:waiting, edit rng) }
+
+  if rng.choice(standing) is some(rival) { return @ruling_out(rival, edit rng) }
+  if not replies.has(:cutting_in) { return @getting(:cutting_in, edit rng) }
+
+  // The dare has all that it needs, so any reply will do.
+  reply = rng.choice(Reply.all) else panic("there are three replies")
+  @getting(reply, edit rng)
+}
+
+fn Search.getting(self, reply: Reply, edit rng: Rng) -> List<Proposal> {
+  @disputes(@rivals, it => reply_in(it.answer) == reply and @is_fresh(it), edit rng)
+}
+
 // A notebook can hold every opening that rules a rival out. One of them then has to come again,
 // since otherwise a fox who went by that rival would get all seven.
-fn Search.rule_out(self, rival: Mixture, edit rng: Rng) -> List<Proposal> {
+fn Search.ruling_out(self, rival: Mixture, edit rng: Rng) -> List<Proposal> {
   fresh = @disputes([rival], it => @is_fresh(it), edit rng)
   if not fresh.is_empty() { return fresh }
   if @untried_treasure(rival) is some(proposal) { return [proposal] }
@@ -90,10 +101,10 @@ fn Search.disputes(
   edit rng: Rng,
 ) -> List<Proposal> {
   var found = List<Proposal>()
-  for _ in 0..most_drafts {
+  for _ in 0..most_tries {
     rival = rivals[rng.below(rivals.size)]
-    speech =
-      draft(if rng.chance(0.5) { @hers.grammar } else { rival.grammar }, edit rng) else continue
+    author = if rng.chance(0.5) { @hers } else { rival }
+    speech = near_compliment(author.grammar, edit rng) else continue
     proposal = @disputed_by(rival, speech) else continue
     if is_wanted(proposal) { found.push(proposal) }
     if found.size == shortlist_size { break }
@@ -143,11 +154,13 @@ fn Search.disputed_by(self, rival: Mixture, speech: [Word]) -> Proposal? {
 }
 
 // A speech that begins with a refused opening would get just as far as that one did.
-fn Search.is_fresh(self, proposal: Proposal) -> Bool { not @spoken.has(proposal.spoken()) }
+fn Search.is_fresh(self, proposal: Proposal) -> Bool {
+  not @spoken.has(proposal.answer.spoken(proposal.speech))
+}
 
 // A compliment by this grammar, which may have one word changed for another of its kind, and may
 // stop a little short.
-fn draft(grammar: Grammar, edit rng: Rng) -> List<Word>? {
+fn near_compliment(grammar: Grammar, edit rng: Rng) -> List<Word>? {
   var speech = try derive(grammar, longest_posed, edit rng)
   if rng.chance(0.4) {
     at = rng.below(speech.size)

@@ -3,7 +3,7 @@ import random { Rng }
 import ./deriving { derive }
 import ./grammar { Grammar, Symbol, names }
 import ./lemmas
-import ./listening { judge }
+import ./listening { Verdict, judge }
 import ./words { Kind, Word }
 
 const required_count = 3
@@ -25,6 +25,15 @@ pub type Puzzle {
 
 // A speech is `lacking` if it's a whole compliment, but leaves out a required word.
 pub type Outcome = interrupted(at: Size) | unfinished | lacking | won
+
+// Her answer, with the required words left out of account.
+pub fn Outcome.verdict(self) -> Verdict {
+  match self {
+    :interrupted(at) => :interrupted(at)
+    :unfinished => :unfinished
+    :lacking | :won => :complete
+  }
+}
 
 // Derives speeches until one has a different word of each of these kinds, and requires those words.
 // Asking twice for a kind that nests makes the fox nest it too. Returns none if no speech will do.
