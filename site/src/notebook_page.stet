@@ -76,6 +76,6 @@ view Line(entry: Entry, is_first_win: Bool, can_reuse: Bool, on.reuse) {
       {write(entry.speech[..entry.heard()])}
       if entry.outcome is :interrupted(at) { " " <del>{entry.speech[at].text}</del> }
     </span>
-    <small>{wording.verdict(entry.outcome, is_first_win)}</small>
+    <small>{wording.caption(entry.outcome, is_first_win)}</small>
   </button>
 }

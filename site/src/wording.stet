@@ -35,7 +35,8 @@ pub fn reaction(puzzle: Puzzle, entry: Entry, is_first_win: Bool) -> Text {
   }
 }
 
-pub table verdict(outcome: Outcome, is_first_win: Bool) -> Str {
+// How the notebook sums up her answer.
+pub table caption(outcome: Outcome, is_first_win: Bool) -> Str {
   :interrupted(_) | _     => "Cut off"
   :unfinished     | _     => "She waited for more"
   :lacking        | _     => "A whole compliment"

@@ -40,7 +40,7 @@ pub fn judge(grammar: Grammar, speech: [Word]) -> Verdict {
     invariant every heard in 0..at { grammar.can_finish(speech[..heard]) }
 
     proof hope_means_ending(grammar, hopes, speech[..at])
-    next = hear(grammar, hopes, word)
+    next = hopes_after(grammar, hopes, word)
     proof one_more_word(grammar, hopes, next, speech[..at], word)
     prove speech[..at] + [word] == speech[..at + 1]
     if next.is_empty() {
@@ -55,7 +55,8 @@ pub fn judge(grammar: Grammar, speech: [Word]) -> Verdict {
   if hopes.any(hope => is_met(grammar, hope)) { :complete } else { :unfinished }
 }
 
-fn hear(grammar: Grammar, hopes: [Hope], word: Word) -> List<Hope> {
+// The hopes that are left once this word has been said.
+fn hopes_after(grammar: Grammar, hopes: [Hope], word: Word) -> List<Hope> {
   proved require have_ways_out(grammar, hopes)
   claim have_ways_out(grammar, result)
   claim every ending: Ending {
