@@ -78,6 +78,7 @@ pub fn Dare.rounds(self, puzzle: Puzzle) -> List<Round> {
   List.filled_by(trial.calls.size, at => Round(puzzle, trial.speeches[at], trial.calls[at]))
 }
 
+// feather.stet proves that no mixture but hers makes the calls that earn it.
 pub fn Dare.earns_feather(self, puzzle: Puzzle, hints: Int) -> Bool {
   claim result
     == (hints == 0

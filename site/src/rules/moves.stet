@@ -1,13 +1,12 @@
 // Everything that the fox can do to a crow's notes, short of starting over. A tab may be behind the
-// times, so each move is tried on the newest notes, and may be refused.
+// times, so each move is tried on the newest notes, and may be refused. winning.stet proves what a
+// move does to the win.
 import random
-import ./dare { Dare, Trial }
-import ./listening { Verdict, judge }
-import ./mixtures { have_same_tiles }
+import ./dare { Trial }
+import ./listening { Verdict }
 import ./notebook { Notebook, Notes }
 import ./posing { pins_down, pose, repeats_no_refusal }
 import ./puzzle { Puzzle }
-import ./score { Win, win_in }
 import ./taste { Taste }
 import ./words { Word }
 
@@ -94,38 +93,4 @@ fn is_allowed(puzzle: Puzzle, notes: Notes, move: Move) -> Bool {
 
 fn is_won(puzzle: Puzzle, notes: Notes) -> Bool {
   notes.speeches.any(speech => puzzle.hear(speech) is :won)
-}
-
-// Whatever the fox does after a win, he keeps its wedges, its count and its speech.
-pub proof fn a_win_stands(puzzle: Puzzle, taste: Taste, notes: Notes, move: Move, par: Int) {
-  claim if wins_around(puzzle, taste, notes, move, par) returns (before, after) {
-    before is none or after == before
-  }
-}
-
-// The win before a move, and after it. Only the proof uses this.
-fn wins_around(
-  puzzle: Puzzle,
-  taste: Taste,
-  take notes: Notes,
-  move: Move,
-  par: Int,
-) -> (Win?, Win?) {
-  before = win_in(Notebook(puzzle, notes), notes.hints, par)
-  _ = play(puzzle, taste, edit notes, move)
-  (before, win_in(Notebook(puzzle, notes), notes.hints, par))
-}
-
-// Whether a fox who calls every speech by `belief` would earn the feather. Only the proof uses
-// this.
-fn is_earned_by(belief: Taste, puzzle: Puzzle, taste: Taste, speeches: [List<Word>]) -> Bool {
-  require speeches.size == 7
-  spec is_her_dare = identical(puzzle.grammar, taste.grammar()) and pins_down(speeches, taste)
-
-  // No mixture but hers gets all seven right.
-  claim if is_her_dare and have_same_tiles(taste, belief) { result == (belief == taste) }
-
-  grammar = belief.grammar()
-  trial = Trial { speeches, calls: speeches.map(speech => judge(grammar, speech)) }
-  Dare.accepted(trial).earns_feather(puzzle, 0)
 }

@@ -4,8 +4,8 @@ import ./grammar { Ending, Grammar, Symbol, rank }
 import ./puzzle { Puzzle, can_be_spelled }
 import ./words { Word }
 
-// Whether the rules can rewrite these symbols into these very words. It's what `derives` was before
-// there were mumbles. Keep the two apart, since this is the check on that one.
+// Whether the rules can rewrite these symbols into these very words. Unlike `derives`, it gives a
+// mumble no special meaning. Keep the two apart, since this is the check on that one.
 spec fn spells(grammar: Grammar, symbols: [Symbol], speech: [Word]) -> Bool {
   decreases (speech.size, if symbols.size > 0 { rank(symbols[0]) } else { 0 }, symbols.size)
 
@@ -76,9 +76,9 @@ pub proof fn no_ending_needs_a_mumble(grammar: Grammar, said: [Word]) {
   }
 }
 
-// A speech without a mumble gets the answer that it got before there were mumbles, since her answer
-// depends only on these two.
-pub proof fn a_clear_speech_is_heard_as_before(grammar: Grammar, said: [Word]) {
+// A speech without a mumble is judged by its very words, and by endings that have no mumble either.
+// Her answer depends only on these two.
+pub proof fn a_clear_speech_is_taken_literally(grammar: Grammar, said: [Word]) {
   require not said.has(:mumble)
   claim grammar.accepts(said) == is_compliment(grammar, said)
   claim grammar.can_finish(said)

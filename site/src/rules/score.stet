@@ -1,9 +1,7 @@
 // How much of the cheese the fox gets.
-import ./notebook { Entry, Notebook, Notes }
-import ./puzzle { Puzzle }
+import ./notebook { Entry, Notebook }
 import ./secrets { secrets_of }
 import ./taste { Taste }
-import ./words { Word }
 
 pub const most_wedges = 3
 
@@ -38,19 +36,4 @@ pub fn win_in(notebook: Notebook, hints: Int, par: Int) -> Win? {
   speeches = at + 1
   wedges = if hints > 0 { 1 } else if speeches > par { 2 } else { most_wedges }
   Win { entry: notebook.entries[at], speeches, wedges }
-}
-
-// A whole turn: once a speech has been saved, she's won exactly if it wins or she was won already.
-pub proof fn a_turn_wins_fairly(puzzle: Puzzle, notes: Notes, speech: [Word], par: Int) {
-  claim if win_after(puzzle, notes, speech, par) returns win {
-    (win is not none)
-      == (puzzle.is_won_by(speech) or any earlier in notes.speeches { puzzle.is_won_by(earlier) })
-  }
-}
-
-// What a turn comes to when no dare is under way, without the storage in between. Only the proof
-// uses this.
-fn win_after(puzzle: Puzzle, take notes: Notes, speech: [Word], par: Int) -> Win? {
-  notes.record(Entry(puzzle, speech).spoken())
-  win_in(Notebook(puzzle, notes), notes.hints, par)
 }
