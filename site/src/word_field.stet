@@ -2,11 +2,11 @@
 // text means.
 import widgets/combobox
 import ./desk { writing_desk }
-import ./rules/typing { Highlight, Reading, Snag, finishes_word }
+import ./rules/typing { Highlight, FieldReading, Snag, finishes_word }
 import ./rules/words { Word }
 
 pub helper word_field(desk: writing_desk, tiles: [Word]) {
-  live reading = Reading(desk.typed, tiles, desk.draft)
+  live reading = FieldReading(desk.typed, tiles, desk.draft)
   pub live snag: Snag? = @reading.snag()
 
   // A tile that would land further on isn't struck out for what she refused at the caret.
@@ -41,8 +41,8 @@ pub helper word_field(desk: writing_desk, tiles: [Word]) {
     desk.take_in(read(text, highlight).take_finished())
   }
 
-  fn read(text: Str, highlight: Highlight?) -> Reading {
-    Reading(text, tiles, desk.draft, highlight: highlight)
+  fn read(text: Str, highlight: Highlight?) -> FieldReading {
+    FieldReading(text, tiles, desk.draft, highlight: highlight)
   }
 }
 

@@ -38,7 +38,7 @@ type Tail =
   // `rest` has the first word that can't become a tile, and all that follows it.
   | stuck(snag: Snag, rest: Text)
 
-pub type Reading {
+pub type FieldReading {
   text: Text,
   // A tile for each word, up to any that's stuck.
   words: List<Word> = [],
@@ -51,14 +51,14 @@ pub type Reading {
 
 // Each word becomes the first tile that it could be, or else the highlight, if it's the first word
 // and has no new letters. The words are tried on the draft, which says whether they have room.
-pub fn Reading.new(
+pub fn FieldReading.new(
   text: Str,
   tiles: [Word],
   take draft: Draft,
   highlight: Highlight? = none,
-) -> Reading {
+) -> FieldReading {
   spaced = with_marks_as_spaces(text)
-  var reading = Reading { text }, rest: Str = spaced.trim_start()
+  var reading = FieldReading { text }, rest: Str = spaced.trim_start()
   while not rest.is_empty() {
     (letters, after) = rest.cut(' ')
     matches = completions(letters, tiles)
@@ -91,21 +91,21 @@ fn Highlight.word_for(self, letters: Str) -> Word? {
 // A word that's being corrected may have spaces around it.
 fn without_spaces_around(text: Str) -> Str { text.trim_start().trim_end_chars(space) }
 
-pub fn Reading.snag(self) -> Snag? {
+pub fn FieldReading.snag(self) -> Snag? {
   if @tail is :stuck(snag, _) { snag } else { none }
 }
 
-pub fn Reading.highlight(self, at: Int) -> Highlight {
+pub fn FieldReading.highlight(self, at: Int) -> Highlight {
   Highlight { letters: without_spaces_around(@text), word: @suggestions[at] }
 }
 
 // Whether a click on this tile would put it at the caret, and not after some of the field's words.
-pub fn Reading.lands_at_caret(self, tile: Word) -> Bool {
+pub fn FieldReading.lands_at_caret(self, tile: Word) -> Bool {
   @words.is_empty() or @suggestions.has(tile)
 }
 
 // A space or a mark takes every word but one that's still being typed.
-pub fn Reading.take_finished(self) -> Taken {
+pub fn FieldReading.take_finished(self) -> Taken {
   match @tail {
     :finished => Taken { words: @words, rest: "" }
     :begun(letters) => Taken { words: @all_but_last(), rest: letters }
@@ -115,7 +115,7 @@ pub fn Reading.take_finished(self) -> Taken {
 
 // Speak finishes the last word too, as a space at the end would. Returns none if the field is to be
 // left alone, because it's empty or is stuck at its first word.
-pub fn Reading.take_all(self) -> Taken? {
+pub fn FieldReading.take_all(self) -> Taken? {
   match @tail {
     _ if @text.is_empty() => none
     :stuck(_, _) if @words.is_empty() => none
@@ -125,7 +125,7 @@ pub fn Reading.take_all(self) -> Taken? {
 }
 
 // A tile that's clicked finishes the last word if it can, and otherwise comes after the words.
-pub fn Reading.take_with(self, tile: Word) -> Taken {
+pub fn FieldReading.take_with(self, tile: Word) -> Taken {
   match @tail {
     :stuck(_, _) if @words.is_empty() => Taken { words: [tile], rest: @text }
     :stuck(_, rest) => Taken { words: @words + [tile], rest }
@@ -134,4 +134,4 @@ pub fn Reading.take_with(self, tile: Word) -> Taken {
   }
 }
 
-fn Reading.all_but_last(self) -> [Word] { @words[..@words.size - 1] }
+fn FieldReading.all_but_last(self) -> [Word] { @words[..@words.size - 1] }

@@ -2,13 +2,13 @@ import ./speeches { speech_of }
 
 const tiles: List<Word> = [:o, :crow, :dazzling, :duchess, :darker]
 
-fn reading_of(text: Str, speech: [Word] = []) -> Reading {
-  Reading(text, tiles + [Word.mumble], Draft(speech))
+fn reading_of(text: Str, speech: [Word] = []) -> FieldReading {
+  FieldReading(text, tiles + [Word.mumble], Draft(speech))
 }
 
 // What a space or a mark takes from this text, when the speech is empty.
 fn typing(text: Str, choices: [Word], highlight: Highlight? = none) -> Taken {
-  Reading(text, choices, Draft(), highlight: highlight).take_finished()
+  FieldReading(text, choices, Draft(), highlight: highlight).take_finished()
 }
 
 expect completions("DA", tiles) == [:dazzling, :darker]
