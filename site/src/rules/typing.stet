@@ -58,6 +58,7 @@ pub fn FieldReading.new(
   highlight: Highlight? = none,
 ) -> FieldReading {
   spaced = with_marks_as_spaces(text)
+  whole = without_spaces_around(text)
   var reading = FieldReading { text }, rest: Str = spaced.trim_start()
   while not rest.is_empty() {
     (letters, after) = rest.cut(' ')
@@ -69,7 +70,7 @@ pub fn FieldReading.new(
       break
     }
 
-    is_alone = letters == without_spaces_around(text)
+    is_alone = letters == whole
     if is_alone or after is none {
       reading.finishers = matches.filter(it => draft.has_room_for(it))
     }
