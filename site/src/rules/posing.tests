@@ -13,7 +13,7 @@ fn notebook_for(taste: Taste, speeches: [List<Word>]) -> Notebook {
   Notebook(puzzle, Notes { speeches })
 }
 
-fn posed(taste: Taste, notebook: Notebook, seed: Int) -> List<List<Word>> {
+fn dare_for(taste: Taste, notebook: Notebook, seed: Int) -> List<List<Word>> {
   var rng = random.new(seed)
   pose(taste, notebook, edit rng)
 }
@@ -61,7 +61,7 @@ fn stale(notebook: Notebook, speeches: [List<Word>]) -> List<Text> {
 test "every resident's dare is fair" {
   taste = Crow.numbered(each(1..=8)).taste
   notebook = notebook_for(taste, [])
-  expect faults(taste, notebook, posed(taste, notebook, each(1..=3))) == []
+  expect faults(taste, notebook, dare_for(taste, notebook, each(1..=3))) == []
 }
 
 test "dares are fair across the mixtures, and where each of four habits needs a speech cut off" {
@@ -78,7 +78,7 @@ test "dares are fair across the mixtures, and where each of four habits needs a 
 
   for seed, taste in all_tastes().chunks(97).map(chunk => chunk[0]) + hardest {
     notebook = notebook_for(taste, [])
-    expect (taste, faults(taste, notebook, posed(taste, notebook, seed))) == (taste, [])
+    expect (taste, faults(taste, notebook, dare_for(taste, notebook, seed))) == (taste, [])
   }
 }
 
@@ -88,7 +88,7 @@ test "each answer comes at each place" {
   notebook = notebook_for(taste, [])
   var seen = Set<(Int, Verdict)>()
   for seed in 0..40 {
-    for at, speech in posed(taste, notebook, seed) {
+    for at, speech in dare_for(taste, notebook, seed) {
       answer = plain_verdict(taste, speech)
       seen.add((at, if answer is :interrupted(_) { :interrupted(0) } else { answer }))
     }
@@ -104,7 +104,7 @@ test "a fox who has tried the speeches of many dares still gets fresh ones" {
   for _ in 0..25 {
     // The seed stays the same, so only the notebook can turn the magpie aside.
     notebook = notebook_for(taste, tried)
-    speeches = posed(taste, notebook, 1)
+    speeches = dare_for(taste, notebook, 1)
     expect faults(taste, notebook, speeches) == [] and stale(notebook, speeches) == []
     tried += speeches
   }
@@ -134,7 +134,7 @@ test "the magpie finds the one wrong treasure that the fox hasn't tried" {
   var tried = wrong_treasures(taste)
   untried = tried.remove(each(0, tried.size / 2, tried.size - 1))
   notebook = notebook_for(taste, tried)
-  speeches = posed(taste, notebook, 1)
+  speeches = dare_for(taste, notebook, 1)
   expect faults(taste, notebook, speeches) == [] and stale(notebook, speeches) == []
   expect speeches.any(speech => speech.size >= untried.size and speech[..untried.size] == untried)
 }
@@ -146,7 +146,7 @@ test "if he has tried every wrong treasure, she's still pinned down, and one ope
   tried = wrong_treasures(taste)
   expect tried.size == count
   notebook = notebook_for(taste, tried)
-  speeches = posed(taste, notebook, each(1..=4))
+  speeches = dare_for(taste, notebook, each(1..=4))
   expect faults(taste, notebook, speeches) == [] and stale(notebook, speeches).size == 1
   expect not speeches.any(speech => tried.has(speech))
 }
@@ -163,7 +163,7 @@ test "a fox who has made every mistake in a short greeting still gets fresh spee
   }
 
   notebook = notebook_for(taste, tried)
-  speeches = posed(taste, notebook, each(1..=3))
+  speeches = dare_for(taste, notebook, each(1..=3))
   expect faults(taste, notebook, speeches) == [] and stale(notebook, speeches) == []
 }
 
@@ -184,7 +184,7 @@ test "150 dares at each resident are fair, and none has two speeches cut off at 
   puzzle = crow.puzzle()
   notebook = Notebook(puzzle, Notes { speeches: [puzzle.solution] })
   for seed in 0..150 {
-    speeches = posed(crow.taste, notebook, seed)
+    speeches = dare_for(crow.taste, notebook, seed)
     expect (seed, faults(crow.taste, notebook, speeches), stale(notebook, speeches))
       == (seed, [], [])
   }
